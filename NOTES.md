@@ -1,0 +1,22 @@
+# Notes
+
+## Open questions about the spec
+- **What is a client?** Here it's a plug-in, with any number of processes, so that starting more of
+  them wins no extra turns. A process makes one call at a time. Threads that share a descriptor
+  table aren't modeled.
+- **Does a signal interrupt a call that the supervisor is already working on?** Here it does, and the
+  supervisor learns of it when its answer is rejected. So a supervisor has to be ready to undo its
+  work, as by closing the file that it opened.
+- **Is an answered call still pending?** Here it isn't. The answer stands even if a signal arrives,
+  or the supervisor dies, before the caller resumes. Otherwise a caller could own a descriptor that
+  it was never told about.
+
+## Rules that must always hold
+1. The arguments that are acted on are exactly the bytes that the supervisor saw, whatever the caller
+   does to its memory afterward.
+2. A late answer never reaches a different call, or a new process that has the old one's number.
+3. A process gains a descriptor only together with a successful reply, and that reply tells it which.
+4. Losing a supervisor fails all of its pending calls, and nobody else's. No selected call gets
+   through without a supervisor.
+5. Clients take turns: while one waits, no other is served twice.
+6. Every request ends once, with at most one outcome, and its history says what happened to it.
