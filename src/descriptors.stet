@@ -1,0 +1,40 @@
+// A process's table of open descriptors.
+
+// Stands for whatever the supervisor opened. Only the host knows what the number means.
+pub type File = distinct u64
+
+// The number by which a process refers to a File.
+pub type Descriptor = distinct u32
+
+// Holds the descriptors from `first` up to, but not including, `end`.
+pub type Table { first: u32, end: u32, files: List<File?> = [], gaps: Heap<Size> = Heap() }
+
+pub fn Table.new(first: u32, end: u32) -> Table { Table { first, end } }
+
+pub fn Table.get(self, descriptor: Descriptor) -> File? { try @files.get(Int(descriptor) - @first) }
+
+// Gives the file the lowest free descriptor, or returns none if the table is full.
+pub fn Table.install(edit self, file: File) -> Descriptor? {
+  if @gaps.pop(is_lower) is some(gap) {
+    @files[gap] = file
+    return Descriptor(@first + gap)
+  }
+
+  next = @first + @files.size
+  if next >= @end { return none }
+  @files.push(file)
+  Descriptor(next)
+}
+
+pub fn Table.close(edit self, descriptor: Descriptor) -> File? {
+  file = try @get(descriptor)
+  at = Int(descriptor) - @first
+  @files[at] = none
+  @gaps.push(at, is_lower)
+  file
+}
+
+// The open files, in the order of their descriptors.
+pub fn Table.open_files(self) -> List<File> { @files.filter_map(file => file) }
+
+fn is_lower(a: Size, b: Size) -> Bool { a < b }
