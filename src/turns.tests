@@ -1,0 +1,58 @@
+test "a client with many requests gets no more turns than one with few" {
+  var turns = Turns {}
+  for process in 10..14 { turns.add(0, 1, u32(process)) }
+  turns.add(0, 2, 20)
+  turns.add(0, 3, 30)
+  turns.add(0, 3, 31)
+
+  var order = List<u32>()
+  while turns.next(0) is some(process) { order.push(process) }
+  expect order == [10, 20, 30, 11, 31, 12, 13]
+}
+
+// Each client has three processes, and each supervisor has three clients.
+type Process = u32 where it < 18
+type Supervisor = u32 where it < 2
+type Step = toggle(Process) | next(Supervisor)
+
+test "processes keep their order, and no client is served twice while another waits" (
+  steps: List<Step>,
+) {
+  var turns = Turns {}, queued = List<u32>()
+
+  // For each client, those that have been served since it last was, or began to wait.
+  var overtakers = List.filled(6, List<u32>())
+  for step in steps {
+    match step {
+      :toggle(process) => if queued.find(process) is some(at) {
+        turns.remove(process / 9, process / 3, process)
+        _ = queued.remove(at)
+      } else {
+        turns.add(process / 9, process / 3, process)
+        queued.push(process)
+      }
+      :next(supervisor) => {
+        process = turns.next(supervisor) else {
+          expect not queued.any(other => other / 9 == supervisor)
+          continue
+        }
+
+        client = process / 3
+        expect process / 9 == supervisor
+        expect queued.filter(other => other / 3 == client).first() == process
+        queued.retain(other => other != process)
+        for waiting in 0..6 {
+          if waiting / 3 != supervisor { continue }
+          expect not overtakers[waiting].has(client)
+          overtakers[waiting].push(client)
+        }
+
+        overtakers[client].clear()
+      }
+    }
+
+    for client in 0..6 {
+      if not queued.any(process => process / 3 == client) { overtakers[client].clear() }
+    }
+  }
+}
