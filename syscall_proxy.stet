@@ -1,8 +1,15 @@
 // Suspends selected system calls, and lets a supervisor answer them.
+//
+// A Kernel is a plain value that never waits. The program that owns it, called the host, keeps the
+// processes' memory and schedules them. It tells the kernel what each side does, in any order.
 
 pub module
 
+part src/history
+
 import ./src/arguments
+import ./src/slots { Slots }
+import ./src/turns { Turns }
 
 pub type Arguments = arguments.Arguments
 pub type CopyError = arguments.CopyError
@@ -10,3 +17,202 @@ pub type Kind = arguments.Kind
 pub type Position = arguments.Position
 pub type Registers = arguments.Registers
 pub type Signature = arguments.Signature
+
+pub type CallNumber = u32
+
+// The calls that go to a supervisor. Copies share their memory, so many clients can use one
+// cheaply.
+pub type Filter { signatures: Frozen<Map<CallNumber, Signature>> }
+
+pub fn Filter.new() -> Filter { Filter { signatures: Frozen.of(Map()) } }
+
+// Selects a call, and says what its arguments are. This replaces any earlier signature for it.
+pub fn Filter.select(edit self, number: CallNumber, signature: Signature) {
+  @signatures.edit_value(signatures => { signatures[number] = signature })
+}
+
+// A process number. It's given to another process once its own has exited.
+pub type Pid = distinct u32
+
+// These ids are never reused. Use one only with the kernel that it came from.
+pub type SupervisorId { slot: u32, added_at: Tick }
+pub type ClientId { slot: u32, added_at: Tick }
+
+pub SupervisorId is Equal
+pub ClientId is Equal
+
+pub data Limits {
+  // The most that's copied for one request. The default has room for two of Linux's longest paths.
+  max_request_bytes: u32 = 8192,
+}
+
+// What became of a call when it was made. Only `parked` makes a request.
+pub type Admission =
+  | not_selected  // The host runs the call as usual.
+  | parked(RequestId)
+  | bad_arguments(CopyError)
+
+pub type Answer = refuse(Errno) | proceed
+
+pub data Resumed { outcome: Outcome, history: History }
+
+// Why an answer was rejected. Nothing has changed.
+pub type ReplyError = too_late | not_received
+
+ReplyError is Shown {
+  fn text(self) -> Text {
+    match self {
+      :too_late => "the request is no longer waiting for an answer"
+      :not_received => "this supervisor hasn't received the request"
+    }
+  }
+}
+
+// The host asked for something that doesn't fit the kernel's state. Nothing has changed.
+pub type HostError = no_such_supervisor | no_such_client | no_such_process | parked | not_parked
+
+HostError is Shown {
+  fn text(self) -> Text {
+    match self {
+      :no_such_supervisor => "there's no such supervisor"
+      :no_such_client => "there's no such client"
+      :no_such_process => "there's no such process"
+      :parked => "the process is parked in a call"
+      :not_parked => "the process isn't parked in a call"
+    }
+  }
+}
+
+type Supervisor { added_at: Tick }
+
+type Client { added_at: Tick, supervisor: SupervisorId, filter: Filter }
+
+// A request is kept in its process, so that it can't outlive it.
+type Process { client: ClientId, supervisor: SupervisorId, call: History? = none }
+
+pub type Kernel {
+  limits: Limits,
+  now: Tick = 0,
+  supervisors: Slots<Supervisor> = Slots.new(),
+  clients: Slots<Client> = Slots.new(),
+  processes: Slots<Process> = Slots.new(),
+  turns: Turns = Turns.new(),
+}
+
+pub fn Kernel.new(limits: Limits = Limits {}) -> Kernel { Kernel { limits } }
+
+// Setting up
+
+pub fn Kernel.add_supervisor(edit self) -> SupervisorId {
+  @now += 1
+  SupervisorId { slot: @supervisors.insert(Supervisor { added_at: @now }), added_at: @now }
+}
+
+// Adds a client, such as one plug-in. All of its processes share one place in the supervisor's
+// turns.
+pub fn Kernel.add_client(edit self, supervisor: SupervisorId, take filter: Filter) -> ClientId
+    fails HostError {
+  if not @has_supervisor(supervisor) { fail :no_such_supervisor }
+  @now += 1
+  ClientId { slot: @clients.insert(Client { added_at: @now, supervisor, filter }), added_at: @now }
+}
+
+pub fn Kernel.spawn(edit self, client: ClientId) -> Pid fails HostError {
+  owner = @client(client) else fail :no_such_client
+  Pid(@processes.insert(Process { client, supervisor: owner.supervisor }))
+}
+
+// The caller's side
+
+// Makes a system call. If the client's filter selects it, this copies its arguments and parks the
+// process. Addresses are positions in `memory`, which is never read again.
+pub fn Kernel.call(
+  edit self,
+  pid: Pid,
+  number: CallNumber,
+  registers: Registers,
+  memory: [u8],
+) -> Admission fails HostError {
+  edit process = @processes.get(u32(pid)) else fail :no_such_process
+  if process.call is not none { fail :parked }
+  client = @clients.get(process.client.slot) else panic("a client outlives its processes")
+  signature = client.filter.signatures.get(number) else return :not_selected
+  copied = arguments.copy_in(signature, registers, memory, @limits.max_request_bytes) catch error {
+    return :bad_arguments(error)
+  }
+
+  @now += 1
+  id = RequestId { pid, queued_at: @now }
+  request = Request { id, client: process.client, number, arguments: copied }
+  process.call = History { request: Frozen.of(request) }
+  @turns.add(process.supervisor.slot, process.client.slot, u32(pid))
+  :parked(id)
+}
+
+// Ends a parked call that has its outcome, or returns none if the process has to go on waiting.
+pub fn Kernel.resume(edit self, pid: Pid) -> Resumed? fails HostError {
+  edit process = @processes.get(u32(pid)) else fail :no_such_process
+  call = process.call else fail :not_parked
+  outcome = try call.outcome()
+  var history = try process.call.take()
+  @now += 1
+  history.ending = Entry { at: @now, event: :resumed }
+  Resumed { outcome, history }
+}
+
+// The supervisor's side
+
+// Hands over the next client's oldest request, or returns none if nothing is queued.
+pub fn Kernel.receive(edit self, supervisor: SupervisorId) -> Frozen<Request>? fails HostError {
+  if not @has_supervisor(supervisor) { fail :no_such_supervisor }
+  slot = try @turns.next(supervisor.slot)
+  edit process = @processes.get(slot) else panic("a queued process is alive")
+  edit call = process.call else panic("a queued process is parked")
+  if process.supervisor != supervisor or not call.is_queued() {
+    panic("a supervisor's turns have only its own queued requests")
+  }
+
+  @now += 1
+  call.received_at = @now
+  call.request
+}
+
+// Answers a request that this supervisor has received. The host can then resume `id.pid`.
+pub fn Kernel.reply(edit self, supervisor: SupervisorId, id: RequestId, answer: Answer)
+    fails ReplyError {
+  edit process = @processes.get(u32(id.pid)) else fail :too_late
+  edit call = process.call else fail :too_late
+  if call.request.id != id or call.decision is not none { fail :too_late }
+  if process.supervisor != supervisor or call.received_at is none { fail :not_received }
+
+  outcome: Outcome = match answer {
+    :refuse(errno) => :refused(errno)
+    :proceed => :continued
+  }
+
+  @now += 1
+  call.decision = Decision { at: @now, outcome }
+}
+
+// Looking
+
+// Returns a request's history so far, or none once it has ended and its history was handed back.
+pub fn Kernel.history(self, id: RequestId) -> read History? {
+  call = try @processes.get(u32(id.pid))?.call
+  if call.request.id == id { call } else { none }
+}
+
+// Whether a request is still waiting for an answer. A supervisor can ask before it starts slow
+// work.
+pub fn Kernel.is_pending(self, id: RequestId) -> Bool {
+  @history(id) is some(call) and call.decision is none
+}
+
+fn Kernel.has_supervisor(self, id: SupervisorId) -> Bool {
+  @supervisors.get(id.slot)?.added_at == id.added_at
+}
+
+fn Kernel.client(self, id: ClientId) -> edit Client? {
+  edit client = try @clients.get(id.slot)
+  if client.added_at == id.added_at { client } else { none }
+}

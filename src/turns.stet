@@ -6,6 +6,8 @@
 // A client is in its supervisor's ring exactly when the client's own ring isn't empty.
 pub type Turns { clients_by_supervisor: Rings = Rings {}, processes_by_client: Rings = Rings {} }
 
+pub fn Turns.new() -> Turns { Turns {} }
+
 // Queues a process, which mustn't be queued already.
 pub fn Turns.add(edit self, supervisor: u32, client: u32, process: u32) {
   if @processes_by_client.first(client) is none { @clients_by_supervisor.push(supervisor, client) }

@@ -1,0 +1,58 @@
+// A request, and the record of what has happened to it.
+
+part of syscall_proxy
+
+// A count of the kernel's steps. It puts the events of different requests in order.
+pub type Tick = distinct Int
+
+// Names one request for good. A process number may be reused, but a tick never is.
+pub type RequestId { pub readonly pid: Pid, queued_at: Tick }
+
+pub RequestId is Equal
+
+RequestId is Shown {
+  fn text(self) -> Text { "request {@queued_at} of process {@pid}" }
+}
+
+// What a supervisor is asked to decide.
+pub data Request { id: RequestId, client: ClientId, number: CallNumber, arguments: Arguments }
+
+// An error number. It's never 0, which a caller would take for success.
+pub type Errno = Int where it > 0
+
+// What a caller finds when it resumes.
+pub type Outcome =
+  | refused(Errno)
+  | continued  // The host now runs the call, on the request's arguments.
+
+pub type Event = queued | received | decided(Outcome) | resumed
+
+pub data Entry { at: Tick, event: Event }
+
+type Decision { at: Tick, outcome: Outcome }
+
+// A request passes each stage at most once, so its history has a fixed size. The request is never
+// changed, and the supervisor and the resumed caller both get this one copy of it.
+pub type History {
+  pub readonly request: Frozen<Request>,
+  received_at: Tick? = none,
+  decision: Decision? = none,
+  ending: Entry? = none,
+}
+
+// Returns none if nothing has been decided.
+pub fn History.outcome(self) -> Outcome? { @decision?.outcome }
+
+// Lists what has happened so far, oldest first.
+pub fn History.entries(self) -> List<Entry> {
+  var entries: List<Entry> = [Entry { at: @request.id.queued_at, event: :queued }]
+  if @received_at is some(at) { entries.push(Entry { at, event: :received }) }
+  if @decision is some(decision) {
+    entries.push(Entry { at: decision.at, event: :decided(decision.outcome) })
+  }
+
+  if @ending is some(entry) { entries.push(entry) }
+  entries
+}
+
+fn History.is_queued(self) -> Bool { @received_at is none and @decision is none }

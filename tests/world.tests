@@ -1,0 +1,35 @@
+// A kernel with one supervisor, one client and one process, for the other tests to start from.
+
+import syscall_proxy {
+  ClientId, Event, Filter, History, Kernel, Limits, Pid, RequestId, SupervisorId,
+}
+
+pub const open = 2
+
+pub data World { kernel: Kernel, supervisor: SupervisorId, client: ClientId, pid: Pid }
+
+pub fn filter() -> Filter {
+  var selected = Filter.new()
+  selected.select(open, [:string, :value])
+  selected
+}
+
+pub fn World.new(limits: Limits = Limits {}) -> World {
+  var kernel = Kernel.new(limits)
+  supervisor = kernel.add_supervisor()
+  client = kernel.add_client(supervisor, filter())
+  pid = kernel.spawn(client)
+  World { kernel, supervisor, client, pid }
+}
+
+// Parks a process in a call of open.
+pub fn World.park(edit self, pid: Pid, path: Str = "/a") -> RequestId {
+  admission = @kernel.call(pid, open, [0; 6], "{path}\0")
+  :parked(id) = admission else panic("the call should be parked")
+  id
+}
+
+// Has the supervisor receive its next request.
+pub fn World.receive(edit self) -> RequestId? { @kernel.receive(@supervisor)?.id }
+
+pub fn events(history: History) -> List<Event> { history.entries().map(entry => entry.event) }
