@@ -27,7 +27,7 @@ pub type Outcome =
   | continued    // The host now runs the call, on the request's arguments.
   | interrupted  // A signal came first. To restart the call, the host makes it again.
 
-pub type Event = queued | received | decided(Outcome) | resumed
+pub type Event = queued | received | decided(Outcome) | resumed | exited
 
 pub data Entry { at: Tick, event: Event }
 
