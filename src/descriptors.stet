@@ -8,13 +8,28 @@ pub type Descriptor = distinct u32
 
 // Holds the descriptors from `first` up to, but not including, `end`.
 pub type Table { first: u32, end: u32, files: List<File?> = [], gaps: Heap<Size> = Heap() }
+  claim every gap in @gaps.items() {
+    gap < @files.size and @files[gap] is none and @gaps.items().count(other => other == gap) == 1
+  }
 
-pub fn Table.new(first: u32, end: u32) -> Table { Table { first, end } }
+pub fn Table.new(first: u32, end: u32) -> Table {
+  claim every descriptor: Descriptor { result.get(descriptor) is none }
+
+  Table { first, end }
+}
 
 pub fn Table.get(self, descriptor: Descriptor) -> File? { try @files.get(Int(descriptor) - @first) }
 
 // Gives the file the lowest free descriptor, or returns none if the table is full.
 pub fn Table.install(edit self, file: File) -> Descriptor? {
+  claim if result is some(new) {
+    (old self).get(new) is none and @get(new) == file
+  } else {
+    identical(self, old self)
+  }
+
+  claim every other: Descriptor { other == result or @get(other) == (old self).get(other) }
+
   if @gaps.pop(is_lower) is some(gap) {
     @files[gap] = file
     return Descriptor(@first + gap)
@@ -27,6 +42,9 @@ pub fn Table.install(edit self, file: File) -> Descriptor? {
 }
 
 pub fn Table.close(edit self, descriptor: Descriptor) -> File? {
+  claim result == (old self).get(descriptor) and @get(descriptor) is none
+  claim every other: Descriptor { other == descriptor or @get(other) == (old self).get(other) }
+
   file = try @get(descriptor)
   at = Int(descriptor) - @first
   @files[at] = none
