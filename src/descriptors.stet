@@ -8,6 +8,7 @@ pub type Descriptor = distinct u32
 
 // Holds the descriptors from `first` up to, but not including, `end`.
 pub type Table { first: u32, end: u32, files: List<File?> = [], gaps: Heap<Size> = Heap() }
+  claim @files.is_empty() or @first + @files.size <= @end
   claim every gap in @gaps.items() {
     gap < @files.size and @files[gap] is none and @gaps.items().count(other => other == gap) == 1
   }

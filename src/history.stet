@@ -3,7 +3,7 @@
 part of syscall_proxy
 
 // A count of the kernel's steps. It puts the events of different requests in order.
-pub type Tick = distinct Int
+pub type Tick = Size
 
 // Names one request for good. A process number may be reused, but a tick never is.
 pub type RequestId { pub readonly pid: Pid, queued_at: Tick }

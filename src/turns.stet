@@ -35,6 +35,10 @@ type Link { previous: u32, next: u32 }
 
 // Circular, doubly linked lists. They share their links, as a member is in at most one of them.
 type Rings { firsts: List<u32?> = [], links: List<Link> = [] }
+  claim every first in @firsts {
+    if first is some(member) { member < @links.size }
+  }
+  claim every link in @links { link.previous < @links.size and link.next < @links.size }
 
 fn Rings.first(self, ring: u32) -> u32? { try @firsts.get(ring) }
 
@@ -57,6 +61,7 @@ fn Rings.push(edit self, ring: u32, member: u32) {
 }
 
 fn Rings.remove(edit self, ring: u32, member: u32) {
+  if ring >= @firsts.size or member >= @links.size { panic("only a member is removed") }
   Link { previous, next } = @links[member]
   @links[previous].next = next
   @links[next].previous = previous
