@@ -1,5 +1,3 @@
-import arrays
-
 const memory = "one\0three\0end"
 const last_address = u64.max_value()
 
@@ -95,7 +93,8 @@ test "it agrees with a copy that's made a byte at a time" (
   bytes: [Small; 12],
   max_bytes: Small,
 ) {
-  registers: Registers = arrays.map(small, n => u64(n))
+  var registers: Registers = [0; 6]
+  for at, n in small { registers[at] = n }
   space = bytes.map(n => u8(n))
   match plain_copy(signature, registers, space, u32(max_bytes)) {
     :error(error) => expect copy_in(signature, registers, space, u32(max_bytes)) fails error
