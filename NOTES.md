@@ -20,3 +20,20 @@
    through without a supervisor.
 5. Clients take turns: while one waits, no other is served twice.
 6. Every request ends once, with at most one outcome, and its history says what happened to it.
+
+## Other rules that a user would notice
+- Arguments are only copied in. A supervisor can't write to a caller's memory, and addresses inside
+  a copied record aren't followed.
+- A string's closing zero byte isn't copied, and doesn't count toward the limit.
+- Address 0 is an ordinary address, and an empty buffer may have any address.
+- A client that starts to wait, or has just been served, goes behind the others that are waiting.
+- A restarted call is a new request, with a new copy, at the back of its client's queue.
+- A call that's refused before it's parked makes no request, and so has no history. Rejected answers
+  and signals that interrupt nothing aren't in a history either.
+- A client can't move to another supervisor. Once its own is lost, its selected calls fail with
+  `no_supervisor`, even if their arguments are bad too.
+- Process numbers start at 0, and the one that was freed last is reused first.
+- A new process has no descriptors. A reply gives it the lowest free one, from 3 by default. The host
+  keeps those that it opens itself below `first_descriptor`.
+- A parked process can't close a descriptor.
+- Ids mean something only to the kernel that gave them out.
