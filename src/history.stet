@@ -48,6 +48,11 @@ pub fn History.outcome(self) -> Outcome? { @decision?.outcome }
 
 // Lists what has happened so far, oldest first.
 pub fn History.entries(self) -> List<Entry> {
+  claim every entry: Entry { result.has(entry) == @records(entry) }
+  claim if @is_in_order() {
+    every at in 1..result.size { result[at - 1].at < result[at].at }
+  }
+
   var entries: List<Entry> = [Entry { at: @request.id.queued_at, event: :queued }]
   if @received_at is some(at) { entries.push(Entry { at, event: :received }) }
   if @decision is some(decision) {

@@ -40,6 +40,24 @@ spec fn keeps_the_past(before: Kernel, after: Kernel) -> Bool {
   }
 }
 
+// Whatever is added to a history gets this step's tick, which no earlier step had.
+spec fn stamps_new_events(before: Kernel, after: Kernel) -> Bool {
+  every id: RequestId {
+    if after.history(id) is some(later) and not identical(before.history(id), some(later)) {
+      later.last_tick() == after.now > before.now
+    }
+  }
+}
+
+// The request has just ended, and this is the history that the kernel kept, with that ending added.
+spec fn is_handed_over(history: History, ending: Event, before: Kernel, after: Kernel) -> Bool {
+  before.history(history.request.id) is some(kept)
+    and identical(history, History { ..kept, ending: Entry { at: after.now, event: ending } })
+    and history.is_in_order()
+    and after.now > before.now
+    and after.has_ended(history.request.id)
+}
+
 spec fn ends_no_request(before: Kernel, after: Kernel) -> Bool {
   every id: RequestId {
     if before.history(id) is not none { after.history(id) is not none }
@@ -105,4 +123,28 @@ spec fn is_failed(before: Process, after: Process) -> Bool {
     and later.outcome() == :supervisor_lost
     and identical(later, History { ..earlier, decision: later.decision })
     and identical(after, Process { ..before, call: after.call })
+}
+
+// The events are in order of their ticks, and a supervisor only answers what it has received.
+spec fn History.is_in_order(self) -> Bool {
+  queued_at = @request.id.queued_at
+  (if @received_at is some(at) { queued_at < at })
+    and (if @decision is some(decision) {
+      (@received_at else queued_at) < decision.at
+        and (@received_at is not none or decision.outcome is :interrupted | :supervisor_lost)
+    })
+    and if @ending is some(ending) { (@decision?.at else @received_at else queued_at) < ending.at }
+}
+
+spec fn History.last_tick(self) -> Tick {
+  @ending?.at else @decision?.at else @received_at else @request.id.queued_at
+}
+
+spec fn History.records(self, entry: Entry) -> Bool {
+  @ending == entry or match entry.event {
+    :queued => @request.id.queued_at == entry.at
+    :received => @received_at == entry.at
+    :decided(outcome) => @decision == Decision { at: entry.at, outcome }
+    :resumed | :exited => false
+  }
 }
