@@ -54,6 +54,31 @@ pub fn Table.close(edit self, descriptor: Descriptor) -> File? {
 }
 
 // The open files, in the order of their descriptors.
-pub fn Table.open_files(self) -> List<File> { @files.filter_map(file => file) }
+pub fn Table.open_files(self) -> List<File> {
+  claim result == @files_below(1 << 32)
+
+  proof lists_in_order(self, 1 << 32)
+  @files.filter_map(file => file)
+}
 
 fn is_lower(a: Size, b: Size) -> Bool { a < b }
+
+// What `get` finds under each descriptor below a limit, in order.
+pub spec fn Table.files_below(self, limit: Int) -> [File] {
+  decreases limit
+
+  if not (0 < limit <= 1 << 32) { return [] }
+  lower = @files_below(limit - 1)
+  if @get(Descriptor(limit - 1)) is some(file) { lower + [file] } else { lower }
+}
+
+proof fn lists_in_order(table: Table, limit: Int) {
+  require 0 <= limit <= 1 << 32
+
+  spec count = min(max(limit - table.first, 0), table.files.size)
+  claim table.files_below(limit) == table.files[..count].filter_map(file => file)
+
+  decreases limit
+
+  if limit > 0 { lists_in_order(table, limit - 1) }
+}
