@@ -7,11 +7,18 @@ pub type File = distinct u64
 pub type Descriptor = distinct u32
 
 // Holds the descriptors from `first` up to, but not including, `end`.
-pub type Table { first: u32, end: u32, files: List<File?> = [], gaps: Heap<Size> = Heap() }
+pub type Table {
+  pub readonly first: u32,
+  pub readonly end: u32,
+  files: List<File?> = [],
+  gaps: Heap<Size> = Heap(),
+}
   claim @files.is_empty() or @first + @files.size <= @end
   claim every gap in @gaps.items() {
     gap < @files.size and @files[gap] is none and @gaps.items().count(other => other == gap) == 1
   }
+  claim every at in 0..@files.size { @files[at] is not none or @gaps.items().has(at) }
+  claim is_heap(@gaps.items(), is_lower)
 
 pub fn Table.new(first: u32, end: u32) -> Table {
   claim every descriptor: Descriptor { result.get(descriptor) is none }
@@ -30,6 +37,12 @@ pub fn Table.install(edit self, file: File) -> Descriptor? {
   }
 
   claim every other: Descriptor { other == result or @get(other) == (old self).get(other) }
+  claim if result is some(new) { @first <= Int(new) < @end }
+  claim every free: Descriptor {
+    if @first <= Int(free) < @end and (old self).get(free) is none {
+      result is some(new) and Int(new) <= Int(free)
+    }
+  }
 
   if @gaps.pop(is_lower) is some(gap) {
     @files[gap] = file
