@@ -1,21 +1,51 @@
 // Decides whose request each supervisor gets next. Clients take turns, and each client's processes
 // go in the order that they were added. Every operation takes constant time, amortized.
 //
-// Supervisors, clients and processes are all known here by small numbers that index lists.
+// Supervisors, clients and processes are all known here by small numbers that index lists. Each
+// `now` is only for the proofs, which say who goes first by how long they've waited.
 
-// A client is in its supervisor's ring exactly when the client's own ring isn't empty.
-pub type Turns { clients_by_supervisor: Rings = Rings {}, processes_by_client: Rings = Rings {} }
+import ./rings { Place, Rings, moves_only }
 
-pub fn Turns.new() -> Turns { Turns {} }
+pub type Turns {
+  clients_by_supervisor: Rings,
+  processes_by_client: Rings,
+  pub readonly latest: ProofOnly<Int> = proof_only(0),
+}
+  // A client is in its supervisor's ring exactly when the client's own ring isn't empty.
+  claim every client: u32 { (@client(client) is none) == (@oldest(client) is none) }
+  claim @clients_by_supervisor.is_all_before(@latest + 1)
+  claim @processes_by_client.is_all_before(@latest + 1)
 
-// Queues a process, which mustn't be queued already.
-pub fn Turns.add(edit self, supervisor: u32, client: u32, process: u32) {
-  if @processes_by_client.first(client) is none { @clients_by_supervisor.push(supervisor, client) }
-  @processes_by_client.push(client, process)
+pub fn Turns.new() -> Turns {
+  claim result.latest == 0 and every process: u32 { result.process(process) is none }
+
+  Turns { clients_by_supervisor: Rings.new(), processes_by_client: Rings.new() }
+}
+
+// Queues a process. A client that was already waiting keeps its place.
+pub fn Turns.add(edit self, supervisor: u32, client: u32, process: u32, now: ProofOnly<Int>) {
+  proved require @latest < now and @process(process) is none
+  proved require if @client(client) is some(place) { place.ring == supervisor }
+  spec place = (old self).client(client) else Place { ring: supervisor, since: now }
+  claim @latest == now
+  claim moves_process(process, Place { ring: client, since: now }, old self, self)
+  claim moves_client(client, place, old self, self)
+
+  if @processes_by_client.first(client) is none {
+    @clients_by_supervisor.push(supervisor, client, now)
+  }
+
+  @processes_by_client.push(client, process, now)
+  @latest = now
 }
 
 // Takes a queued process out, wherever it is in the queue.
 pub fn Turns.remove(edit self, supervisor: u32, client: u32, process: u32) {
+  proved require @process(process)?.ring == client and @client(client)?.ring == supervisor
+  claim @latest == old @latest and moves_process(process, none, old self, self)
+  claim moves_client(client, none, old self, self)
+    or moves_client(client, (old self).client(client), old self, self)
+
   @processes_by_client.remove(client, process)
   if @processes_by_client.first(client) is none {
     @clients_by_supervisor.remove(supervisor, client)
@@ -23,54 +53,46 @@ pub fn Turns.remove(edit self, supervisor: u32, client: u32, process: u32) {
 }
 
 // Takes out the process whose turn it is, and sends its client to the back.
-pub fn Turns.next(edit self, supervisor: u32) -> u32? {
+pub fn Turns.next(edit self, supervisor: u32, now: ProofOnly<Int>) -> u32? {
+  proved require @latest < now
+  claim if result is some(process) {
+    @latest == now
+      and (old self).process(process) is some(Place { ring: client, .. })
+      and (old self).oldest(client) == process
+      and (old self).next_client(supervisor) == client
+      and moves_process(process, none, old self, self)
+      and (moves_client(client, none, old self, self)
+        or moves_client(client, Place { ring: supervisor, since: now }, old self, self))
+  } else {
+    identical(self, old self) and @next_client(supervisor) is none
+  }
+
   client = try @clients_by_supervisor.first(supervisor)
   process = @processes_by_client.first(client) else panic("a client in a ring has a queued process")
-  @clients_by_supervisor.rotate(supervisor)
+  @clients_by_supervisor.rotate(supervisor, now)
+  @latest = now
   @remove(supervisor, client, process)
   process
 }
 
-type Link { previous: u32, next: u32 }
+// The claims are written in terms of these definitions, which are never compiled.
 
-// Circular, doubly linked lists. They share their links, as a member is in at most one of them.
-type Rings { firsts: List<u32?> = [], links: List<Link> = [] }
-  claim every first in @firsts {
-    if first is some(member) { member < @links.size }
-  }
-  claim every link in @links { link.previous < @links.size and link.next < @links.size }
+// A queued process's client, and when it was added.
+pub spec fn Turns.process(self, process: u32) -> Place? { @processes_by_client.place(process) }
 
-fn Rings.first(self, ring: u32) -> u32? { try @firsts.get(ring) }
+// A waiting client's supervisor, and when it began to wait or was last served.
+pub spec fn Turns.client(self, client: u32) -> Place? { @clients_by_supervisor.place(client) }
 
-fn Rings.push(edit self, ring: u32, member: u32) {
-  if ring >= @firsts.size { @firsts.grow_to(Int(ring) + 1, none) }
-  if member >= @links.size {
-    @links.grow_to(Int(member) + 1, Link { previous: 0, next: 0 })
-  }
+pub spec fn Turns.oldest(self, client: u32) -> u32? { @processes_by_client.first(client) }
 
-  first = @firsts[ring] else {
-    @firsts[ring] = member
-    @links[member] = Link { previous: member, next: member }
-    return
-  }
-
-  last = @links[first].previous
-  @links[member] = Link { previous: last, next: first }
-  @links[last].next = member
-  @links[first].previous = member
+pub spec fn Turns.next_client(self, supervisor: u32) -> u32? {
+  @clients_by_supervisor.first(supervisor)
 }
 
-fn Rings.remove(edit self, ring: u32, member: u32) {
-  if ring >= @firsts.size or member >= @links.size { panic("only a member is removed") }
-  Link { previous, next } = @links[member]
-  @links[previous].next = next
-  @links[next].previous = previous
-  if @firsts[ring] == member {
-    @firsts[ring] = if next == member { none } else { next }
-  }
+spec fn moves_process(process: u32, to: Place?, before: Turns, after: Turns) -> Bool {
+  moves_only(process, to, before.processes_by_client, after.processes_by_client)
 }
 
-// Makes the first member the last.
-fn Rings.rotate(edit self, ring: u32) {
-  if @first(ring) is some(first) { @firsts[ring] = @links[first].next }
+spec fn moves_client(client: u32, to: Place?, before: Turns, after: Turns) -> Bool {
+  moves_only(client, to, before.clients_by_supervisor, after.clients_by_supervisor)
 }

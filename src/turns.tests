@@ -1,12 +1,12 @@
 test "a client with many requests gets no more turns than one with few" {
-  var turns = Turns {}
-  for process in 10..14 { turns.add(0, 1, u32(process)) }
-  turns.add(0, 2, 20)
-  turns.add(0, 3, 30)
-  turns.add(0, 3, 31)
+  var turns = Turns.new()
+  for process in 10..14 { turns.add(0, 1, u32(process), proof_only(turns.latest + 1)) }
+  turns.add(0, 2, 20, proof_only(turns.latest + 1))
+  turns.add(0, 3, 30, proof_only(turns.latest + 1))
+  turns.add(0, 3, 31, proof_only(turns.latest + 1))
 
   var order = List<u32>()
-  while turns.next(0) is some(process) { order.push(process) }
+  while turns.next(0, proof_only(turns.latest + 1)) is some(process) { order.push(process) }
   expect order == [10, 20, 30, 11, 31, 12, 13]
 }
 
@@ -18,7 +18,7 @@ type Step = toggle(Process) | next(Supervisor)
 test "processes keep their order, and no client is served twice while another waits" (
   steps: List<Step>,
 ) {
-  var turns = Turns {}, queued = List<u32>()
+  var turns = Turns.new(), queued = List<u32>()
 
   // For each client, those that have been served since it last was, or began to wait.
   var overtakers = List.filled(6, List<u32>())
@@ -28,11 +28,11 @@ test "processes keep their order, and no client is served twice while another wa
         turns.remove(process / 9, process / 3, process)
         _ = queued.remove(at)
       } else {
-        turns.add(process / 9, process / 3, process)
+        turns.add(process / 9, process / 3, process, proof_only(turns.latest + 1))
         queued.push(process)
       }
       :next(supervisor) => {
-        process = turns.next(supervisor) else {
+        process = turns.next(supervisor, proof_only(turns.latest + 1)) else {
           expect not queued.any(other => other / 9 == supervisor)
           continue
         }
