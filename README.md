@@ -73,27 +73,52 @@ happened, each with a tick of the kernel's clock. `resume` or `exit` hands it ov
 kernel then forgets it, so memory doesn't grow with the number of calls.
 
 ## What's proved
-- A request holds exactly the values and bytes that its signature picks out of the registers and
-  memory, within the limit. It never changes, so a caller resumes with what the supervisor saw.
-- A reply is accepted only for a pending request, from the supervisor that received it, and it
-  changes no other process. A request that has ended never comes back, whoever has its process
-  number, and an outcome never changes.
-- Only an accepted `give` adds a descriptor. It adds one that was free, and the outcome names it. A
-  rejected reply changes nothing, and a `refuse` or `proceed` for a request that's held is always
-  accepted.
-- Losing a supervisor fails all of its pending calls and changes no other request. Nobody is ever
-  left waiting for a lost supervisor, and a call that's in the client's filter is never reported as
-  `not_selected`.
-- No index or sum is out of range, apart from counts such as the clock, which panics at 2^56.
+These hold for any filters, limits and order of calls. The claims are in
+[syscall_proxy.stet](syscall_proxy.stet), and [proved.stet](proved.stet) has those about many steps.
+
+- **Admission.** A process keeps the filter and the supervisor that its client was given. A call is
+  `not_selected` exactly when it isn't in that filter. Any other is parked, unless the reason given
+  is true: the supervisor is lost, an argument is out of reach, or the arguments pass the limit.
+- **Arguments.** A request holds exactly the values and bytes that its signature picks out of the
+  registers and memory, within the limit. It never changes, so a caller resumes with what the
+  supervisor saw.
+- **Turns.** A parked call is in its own supervisor's queue until it's received, interrupted, failed
+  or ended by an exit. `receive` returns none only if nothing is queued, and otherwise the oldest
+  request of the client that has waited longest. So while one client waits, no other is served twice.
+- **Answers.** A reply is accepted only for a pending request, from the supervisor that received it.
+  A request that has ended never comes back, whoever has its process number, and an outcome never
+  changes. A rejected reply changes nothing, and a `refuse` or `proceed` for a request that's held
+  is always accepted.
+- **Descriptors.** Only an accepted `give` adds one. It's the lowest free one within the limits, the
+  outcome names it, and it's still open for that file when the caller resumes. A `give` for a request
+  that's held is rejected only if none is free. `close` closes and returns just the one that it's
+  given, and `exit` returns exactly the process's open files, in the order of their descriptors.
+- **Signals and lost supervisors.** A signal to its process interrupts a pending call, and nothing
+  else does. Losing a supervisor fails all of its pending calls, returns just their processes, and
+  changes no other request. Nothing else gives that outcome, and nobody is left waiting for a lost
+  supervisor.
+- **Other processes.** `spawn`, `call`, `receive`, `reply`, `resume`, `signal`, `close` and `exit`
+  change no call or descriptor but those of the one process concerned.
+- **Histories.** Each event is recorded by the step that it describes, with that step's tick, and
+  never changes. Only `resume` and `exit` end a request. They hand over, once, the history that the
+  kernel kept with that ending added, and `entries` lists exactly its events, oldest first.
+- **Panics.** No method that changes a kernel panics, unless the clock or a count passes 2^56, or
+  there are 2^32 processes, clients or supervisors at once. No index is out of range anywhere.
+
+## Where the proofs stop
+- They're about the kernel's calls, and not the host. It's up to the host to report each signal and
+  death, to run a continued call on the request's copy, and to keep each kernel's ids apart.
+- They don't say that a supervisor ever calls `receive` or `reply`. Turns count the requests that
+  are received, and not the time spent on them.
+- They don't cover time, or running out of memory.
 
 ## What's only tested, or checked as it runs
-- Tested against slow models, over generated and long random runs: that clients take turns and no
-  request drops out of the queue, which arguments are refused and why, that the descriptor is the
-  lowest free one and is refused only when none is, what a history lists, which files an exit hands
-  back, and that a process gets its client's filter and supervisor. Another test races callers,
+- Tested against slow models, over generated and long random runs: which process number is reused,
+  which `HostError` a misuse gets, which error wins when arguments are both out of reach and too
+  large, and that `lose_supervisor` lists no process twice. The models check the proved rules too,
+  with clients that have different filters.
+- Other tests cover the default limits on bytes and on the first descriptor, and race callers,
   workers, signals and a crash as tasks.
-- `receive` checks on every call that the request is queued and is that supervisor's. That and a few
-  checks of the kernel's own bookkeeping would panic on a bug in this package.
 - A signature with more than six arguments, or an errno below 1, panics where it's made.
 
 ## Speed
