@@ -1,7 +1,9 @@
 // Keeps values under small numbers, and reuses the number that was freed most recently.
 
 pub type Slots<T: Owned> { items: List<T?> = [], vacant: List<u32> = [] }
+  claim @items.size <= 1 << 32
   claim every slot in @vacant { slot < @items.size and @items[slot] is none }
+  claim every slot in 0..@items.size { @items[slot] is not none or @vacant.has(u32(slot)) }
   claim every j in 0..@vacant.size {
     every i in 0..j { @vacant[i] != @vacant[j] }
   }
@@ -28,7 +30,7 @@ pub fn Slots.insert(edit self, take value: T) -> u32 {
     return slot
   }
 
-  slot = u32.of(@items.size) else panic("all 2^32 slots are in use")
+  slot = u32.of(@items.size) else out_of_slots(self)
   @items.push(value)
   slot
 }
@@ -45,4 +47,11 @@ pub fn Slots.remove(edit self, slot: u32) -> T? {
   value = try item.take()
   @vacant.push(slot)
   value
+}
+
+// A claim that allows this panic allows it only when there's no free number at all.
+pub fn out_of_slots<T: Owned>(slots: Slots<T>) -> never {
+  proved require every slot: u32 { slots.get(slot) is not none }
+
+  panic("all 2^32 slots are in use")
 }
