@@ -94,9 +94,9 @@ These hold for any filters, limits and order of calls. The claims are in
   that's held is rejected only if none is free. `close` closes and returns just the one that it's
   given, and `exit` returns exactly the process's open files, in the order of their descriptors.
 - **Signals and lost supervisors.** A signal to its process interrupts a pending call, and nothing
-  else does. Losing a supervisor fails all of its pending calls, returns just their processes, and
-  changes no other request. Nothing else gives that outcome, and nobody is left waiting for a lost
-  supervisor.
+  else does. Losing a supervisor fails all of its pending calls, returns just their processes, once
+  each, and changes no other request. Nothing else gives that outcome, and nobody is left waiting for
+  a lost supervisor.
 - **Other processes.** `spawn`, `call`, `receive`, `reply`, `resume`, `signal`, `close` and `exit`
   change no call or descriptor but those of the one process concerned.
 - **Histories.** Each event is recorded by the step that it describes, with that step's tick, and
@@ -114,9 +114,8 @@ These hold for any filters, limits and order of calls. The claims are in
 
 ## What's only tested, or checked as it runs
 - Tested against slow models, over generated and long random runs: which process number is reused,
-  which `HostError` a misuse gets, which error wins when arguments are both out of reach and too
-  large, and that `lose_supervisor` lists no process twice. The models check the proved rules too,
-  with clients that have different filters.
+  which `HostError` a misuse gets, and which error wins when arguments are both out of reach and too
+  large. The models check the proved rules too, with clients that have different filters.
 - Other tests cover the default limits on bytes and on the first descriptor, and race callers,
   workers, signals and a crash as tasks.
 - A signature with more than six arguments, or an errno below 1, panics where it's made.
