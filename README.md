@@ -102,6 +102,7 @@ These hold for any filters, limits and order of calls. The claims are in
 - **Histories.** Each event is recorded by the step that it describes, with that step's tick, and
   never changes. Only `resume` and `exit` end a request. They hand over, once, the history that the
   kernel kept with that ending added, and `entries` lists exactly its events, oldest first.
+- **Misuse.** A method fails with a `HostError` only when that error is true, and then changes nothing.
 - **Panics.** No method that changes a kernel panics, unless the clock or a count passes 2^56, or
   there are 2^32 processes, clients or supervisors at once. No index is out of range anywhere.
 
@@ -114,8 +115,8 @@ These hold for any filters, limits and order of calls. The claims are in
 
 ## What's only tested, or checked as it runs
 - Tested against slow models, over generated and long random runs: which process number is reused,
-  which `HostError` a misuse gets, and which error wins when arguments are both out of reach and too
-  large. The models check the proved rules too, with clients that have different filters.
+  and which error wins when arguments are both out of reach and too large. The models check the proved
+  rules too, with clients that have different filters.
 - Other tests cover the default limits on bytes and on the first descriptor, and race callers,
   workers, signals and a crash as tasks.
 - A signature with more than six arguments, or an errno below 1, panics where it's made.
