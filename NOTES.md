@@ -1,6 +1,22 @@
 # Notes
 
 ## Open questions about the spec
+- **Should a restarted call keep its turn?** Here it doesn't, so a plug-in with one process is never
+  served if its signals come faster than the supervisor gets round its clients. Keeping the turn would
+  take a way for the host to say that a call is a restart.
+- **Who numbers a descriptor that the host opens,** for a call that's continued or isn't selected?
+  Here the host does, below `first_descriptor`, and the default of 3 leaves it only the standard
+  streams. If it used 3 anyway, the next `give` would too. The alternative is one table for both,
+  which would let a descriptor be installed without a reply.
+- **Do calls with addresses inside a record, or with null pointers, have to be covered?** Here they
+  aren't. What such an address points to isn't copied, so it can change after the supervisor's look,
+  and a null pointer is read as address 0. Each would take a new kind of argument.
+- **Will a host have several kernels, or restore a saved copy of one?** Here ids are only counts, so
+  a kernel can take another's id, or one from before it was restored, for its own. An answer then
+  reaches the wrong call. The alternative is a kernel that can't be copied, with a number from the
+  host in every id.
+- **Is there a highest errno?** Here there's none. A host that follows Linux has to keep them below
+  4096, or a caller could take a refusal for success.
 - **What is a client?** Here it's a plug-in, with any number of processes, so that starting more of
   them wins no extra turns. A process makes one call at a time. Threads that share a descriptor
   table aren't modeled.
@@ -33,7 +49,5 @@
 - A client can't move to another supervisor. Once its own is lost, its selected calls fail with
   `no_supervisor`, even if their arguments are bad too.
 - Process numbers start at 0, and the one that was freed last is reused first.
-- A new process has no descriptors. A reply gives it the lowest free one, from 3 by default. The host
-  keeps those that it opens itself below `first_descriptor`.
+- A new process has no descriptors. A reply gives it the lowest free one, from 3 by default.
 - A parked process can't close a descriptor.
-- Ids mean something only to the kernel that gave them out.

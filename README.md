@@ -60,7 +60,9 @@ lost supervisor. Build it with `stet build demo/main.stet -o tmp/demo`.
 
 A filter gives each of a call's arguments, up to six, a kind: `value`, `string`, `record(size)`, or
 `buffer(position)`, whose size is in another register. An address is a position in `memory`.
-`Limits` sets the most bytes in a request, 8,192 by default, and the range of descriptors.
+`Limits` sets the most bytes in a request, 8,192 by default, and the range of descriptors. The kernel
+knows only of those that a reply installed. If your host opens any itself, as for a continued `open`,
+raise `first_descriptor` from 3 and number them below it.
 
 | If the request is | A signal | The caller's exit | Losing the supervisor |
 |-|-|-|-|
@@ -108,7 +110,13 @@ These hold for any filters, limits and order of calls. The claims are in
 
 ## Where the proofs stop
 - They're about the kernel's calls, and not the host. It's up to the host to report each signal and
-  death, to run a continued call on the request's copy, and to keep each kernel's ids apart.
+  death, and to run a continued call on the request's copy.
+- They're about one kernel. Don't give it another's ids, or, after restoring a saved copy, ids that
+  were given out since the save. It can take them for its own, and answer the wrong call.
+- Only what the signature picks out is copied. If a record or a value holds an address, the caller
+  can still change what that points to, so don't let such a call `proceed` on the strength of it.
+- A signal costs a call its place in the queue. A plug-in that's interrupted more often than its
+  turn comes round may never be served.
 - They don't say that a supervisor ever calls `receive` or `reply`. Turns count the requests that
   are received, and not the time spent on them.
 - They don't cover time, or running out of memory.
@@ -119,7 +127,8 @@ These hold for any filters, limits and order of calls. The claims are in
   rules too, with clients that have different filters.
 - Other tests cover the default limits on bytes and on the first descriptor, and race callers,
   workers, signals and a crash as tasks.
-- A signature with more than six arguments, or an errno below 1, panics where it's made.
+- A signature with more than six arguments, a position outside 0 to 5, or an errno below 1 panics
+  where it's made.
 
 ## Speed
 A call's steps take constant time, apart from copying its bytes. Descriptors take logarithmic time,
