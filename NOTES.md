@@ -4,28 +4,8 @@
 - **Should a restarted call keep its turn?** Here it doesn't, so a plug-in with one process is never
   served if its signals come faster than the supervisor gets round its clients. Keeping the turn would
   take a way for the host to say that a call is a restart.
-- **Who numbers a descriptor that the host opens,** for a call that's continued or isn't selected?
-  Here the host does, below `first_descriptor`, and the default of 3 leaves it only the standard
-  streams. If it used 3 anyway, the next `give` would too. The alternative is one table for both,
-  which would let a descriptor be installed without a reply.
-- **Do calls with addresses inside a record, or with null pointers, have to be covered?** Here they
-  aren't. What such an address points to isn't copied, so it can change after the supervisor's look,
-  and a null pointer is read as address 0. Each would take a new kind of argument.
-- **Will a host have several kernels, or restore a saved copy of one?** Here ids are only counts, so
-  a kernel can take another's id, or one from before it was restored, for its own. An answer then
-  reaches the wrong call. The alternative is a kernel that can't be copied, with a number from the
-  host in every id.
 - **Is there a highest errno?** Here there's none. A host that follows Linux has to keep them below
   4096, or a caller could take a refusal for success.
-- **What is a client?** Here it's a plug-in, with any number of processes, so that starting more of
-  them wins no extra turns. A process makes one call at a time. Threads that share a descriptor
-  table aren't modeled.
-- **Does a signal interrupt a call that the supervisor is already working on?** Here it does, and the
-  supervisor learns of it when its answer is rejected. So a supervisor has to be ready to undo its
-  work, as by closing the file that it opened.
-- **Is an answered call still pending?** Here it isn't. The answer stands even if a signal arrives,
-  or the supervisor dies, before the caller resumes. Otherwise a caller could own a descriptor that
-  it was never told about.
 
 ## Rules that must always hold
 1. The arguments that are acted on are exactly the bytes that the supervisor saw, whatever the caller
@@ -38,6 +18,14 @@
 6. Every request ends once, with at most one outcome, and its history says what happened to it.
 
 ## Other rules that a user would notice
+- A host has one kernel, for all of its supervisors, and never goes back to a saved copy.
+- A client is a plug-in with any number of processes, and no threads. A process makes one call at a
+  time.
+- A signal interrupts a call that the supervisor holds. The supervisor learns of it when its answer is
+  rejected, so it has to be ready to undo its work.
+- An answer stands once it's given, even if a signal arrives or the supervisor dies before the caller
+  resumes.
+- The host numbers the descriptors that it opens itself, below `first_descriptor`.
 - Arguments are only copied in. A supervisor can't write to a caller's memory, and addresses inside
   a copied record aren't followed.
 - A string's closing zero byte isn't copied, and doesn't count toward the limit.
