@@ -4,8 +4,6 @@
 - **Should a restarted call keep its turn?** Here it doesn't, so a plug-in with one process is never
   served if its signals come faster than the supervisor gets round its clients. Keeping the turn would
   take a way for the host to say that a call is a restart.
-- **Is there a highest errno?** Here there's none. A host that follows Linux has to keep them below
-  4096, or a caller could take a refusal for success.
 
 ## Rules that must always hold
 1. The arguments that are acted on are exactly the bytes that the supervisor saw, whatever the caller
@@ -16,6 +14,7 @@
    through without a supervisor.
 5. Clients take turns: while one waits, no other is served twice.
 6. Every request ends once, with at most one outcome, and its history says what happened to it.
+7. Every refusal that a caller sees has an errno from 1 to 4095.
 
 ## Other rules that a user would notice
 - A host has one kernel, for all of its supervisors, and never goes back to a saved copy.

@@ -90,7 +90,7 @@ These hold for any filters, limits and order of calls. The claims are in
 - **Answers.** A reply is accepted only for a pending request, from the supervisor that received it.
   A request that has ended never comes back, whoever has its process number, and an outcome never
   changes. A rejected reply changes nothing, and a `refuse` or `proceed` for a request that's held
-  is always accepted.
+  is always accepted. Every refusal that a caller resumes with has an errno from 1 to 4095.
 - **Descriptors.** Only an accepted `give` adds one. It's the lowest free one within the limits, the
   outcome names it, and it's still open for that file when the caller resumes. A `give` for a request
   that's held is rejected only if none is free. `close` closes and returns just the one that it's
@@ -127,8 +127,8 @@ These hold for any filters, limits and order of calls. The claims are in
   rules too, with clients that have different filters.
 - Other tests cover the default limits on bytes and on the first descriptor, and race callers,
   workers, signals and a crash as tasks.
-- A signature with more than six arguments, a position outside 0 to 5, or an errno below 1 panics
-  where it's made.
+- A signature with more than six arguments, a position outside 0 to 5, or an errno outside 1 to 4095
+  panics where it's made. For a number from outside, `Errno.of(number)` returns none instead.
 
 ## Speed
 A call's steps take constant time, apart from copying its bytes. Descriptors take logarithmic time,

@@ -17,8 +17,8 @@ RequestId is Shown {
 // What a supervisor is asked to decide.
 pub data Request { id: RequestId, client: ClientId, number: CallNumber, arguments: Arguments }
 
-// An error number. It's never 0, which a caller would take for success.
-pub type Errno = Int where it > 0
+// An error number, in Linux's range. A caller could take any other for success.
+pub type Errno = Int where 1 <= it <= 4095
 
 // What a caller finds when it resumes.
 pub type Outcome =
