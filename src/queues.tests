@@ -1,0 +1,28 @@
+type Member = u32 where it < 10
+type Step = toggle(Member) | forget(Member)
+
+// A member's queue is the lowest bit of its number.
+test "the first member is the earliest-placed that isn't away" (steps: List<Step>) {
+  var queues = Queues.new(), placed = List<u32>(), present = Set<u32>()
+  for now, step in steps {
+    match step {
+      :toggle(member) => if present.has(member) {
+        queues.step_away(member % 2, member)
+        present.swap_remove(member)
+      } else {
+        queues.enter(member % 2, member, now)
+        present.add(member)
+        placed.push_unique(member)
+      }
+      :forget(member) => if not present.has(member) {
+        queues.forget(member)
+        placed.retain(other => other != member)
+      }
+    }
+
+    for queue in 0..3 {
+      expect queues.first(u32(queue))
+        == placed.first_where(member => member % 2 == queue and present.has(member))
+    }
+  }
+}
