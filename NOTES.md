@@ -1,9 +1,7 @@
 # Notes
 
 ## Open questions about the spec
-- **Should a restarted call keep its turn?** Here it doesn't, so a plug-in with one process is never
-  served if its signals come faster than the supervisor gets round its clients. Keeping the turn would
-  take a way for the host to say that a call is a restart.
+None.
 
 ## Rules that must always hold
 1. The arguments that are acted on are exactly the bytes that the supervisor saw, whatever the caller
@@ -12,9 +10,12 @@
 3. A process gains a descriptor only together with a successful reply, and that reply tells it which.
 4. Losing a supervisor fails all of its pending calls, and nobody else's. No selected call gets
    through without a supervisor.
-5. Clients take turns: while one waits, no other is served twice.
+5. Clients take turns, and signals and exits win nobody an extra one: while one client waits, no
+   other is served twice.
 6. Every request ends once, with at most one outcome, and its history says what happened to it.
 7. Every refusal that a caller sees has an errno from 1 to 4095.
+8. A signal never costs a client or a process its place, and it's served at the first `receive` where
+   it has a request queued and nobody placed earlier does.
 
 ## Other rules that a user would notice
 - A host has one kernel, for all of its supervisors, and never goes back to a saved copy.
@@ -29,8 +30,7 @@
   a copied record aren't followed.
 - A string's closing zero byte isn't copied, and doesn't count toward the limit.
 - Address 0 is an ordinary address, and an empty buffer may have any address.
-- A client that starts to wait, or has just been served, goes behind the others that are waiting.
-- A restarted call is a new request, with a new copy, at the back of its client's queue.
+- A restarted call is a new request, with its own id, copy and history.
 - A call that's refused before it's parked makes no request, and so has no history. Rejected answers
   and signals that interrupt nothing aren't in a history either.
 - A client can't move to another supervisor. Once its own is lost, its selected calls fail with

@@ -49,7 +49,7 @@ lost supervisor. Build it with `stet build demo/main.stet -o tmp/demo`.
 | `add_client(supervisor, filter)`, `remove_client(client)` | A client is one plug-in. Its processes share one place in the supervisor's turns. |
 | `spawn(client)` | Starts a process, and returns its number. |
 | `call(pid, number, registers, memory)` | Returns `parked`, `not_selected` (run it as usual), or one of two failures for the caller: `bad_arguments` and `no_supervisor`. |
-| `receive(supervisor)` | Returns the next client's oldest request, if there is one. |
+| `receive(supervisor)` | Returns the request whose turn it is, if any is queued. |
 | `reply(supervisor, id, answer)` | Answers with `refuse(errno)`, `give(file)` or `proceed`. If it fails, nothing has changed. |
 | `resume(pid)` | Returns the outcome and the history, or none if the caller has to go on waiting. After `continued`, run the call on `history.request.arguments`. |
 | `signal(pid)` | Interrupts a call that has no outcome yet. To restart it, call again. |
@@ -70,6 +70,16 @@ raise `first_descriptor` from 3 and number them below it.
 | received | interrupts it, and the answer is `too_late` | ends it, and the answer is `too_late` | fails it |
 | answered | changes nothing | hands any new file back to the host | changes nothing |
 
+Clients have places in their supervisor's turns, and processes in their client's queue.
+- When a process parks, it and its client each get the last place, unless they have one.
+- `receive` serves the earliest-placed client that has a request queued, and within it the
+  earliest-placed process that has one. Those with nothing queued are passed over, and keep their places.
+- A process gives up its place only when its request is received, or it exits. So after a signal
+  withdraws a queued request, the next call that it parks stands where that one stood, whatever it is.
+- A client gives up its place only when it's served or removed. Once served, it goes to the back if it
+  has another request queued, and otherwise has no place.
+- A new process or client never inherits a place.
+
 A history lists `queued`, `received`, `decided(outcome)`, and `resumed` or `exited`, as far as they
 happened, each with a tick of the kernel's clock. `resume` or `exit` hands it over once, and the
 kernel then forgets it, so memory doesn't grow with the number of calls.
@@ -85,8 +95,8 @@ These hold for any filters, limits and order of calls. The claims are in
   registers and memory, within the limit. It never changes, so a caller resumes with what the
   supervisor saw.
 - **Turns.** A parked call is in its own supervisor's queue until it's received, interrupted, failed
-  or ended by an exit. `receive` returns none only if nothing is queued, and otherwise the oldest
-  request of the client that has waited longest. So while one client waits, no other is served twice.
+  or ended by an exit. `receive` returns none only if nothing is queued. Places are given, kept,
+  given up and served exactly as listed above. So while one client waits, no other is served twice.
 - **Answers.** A reply is accepted only for a pending request, from the supervisor that received it.
   A request that has ended never comes back, whoever has its process number, and an outcome never
   changes. A rejected reply changes nothing, and a `refuse` or `proceed` for a request that's held
@@ -115,8 +125,8 @@ These hold for any filters, limits and order of calls. The claims are in
   were given out since the save. It can take them for its own, and answer the wrong call.
 - Only what the signature picks out is copied. If a record or a value holds an address, the caller
   can still change what that points to, so don't let such a call `proceed` on the strength of it.
-- A signal costs a call its place in the queue. A plug-in that's interrupted more often than its
-  turn comes round may never be served.
+- A place is only of use with a request queued. It's up to the host to resume an interrupted process
+  and let it call again.
 - They don't say that a supervisor ever calls `receive` or `reply`. Turns count the requests that
   are received, and not the time spent on them.
 - They don't cover time, or running out of memory.

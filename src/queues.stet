@@ -17,6 +17,8 @@ pub type Queues { tickets: List<Ticket?> = [], rings: Rings, heaps: Heaps }
     @rings.place(member)?.since == @since_in(:ring, member)
       and @heaps.place(member)?.since == @since_in(:heap, member)
   }
+  // Whoever is in a queue has a place.
+  claim every member: u32 { @queue(member) is none or @place(member) is not none }
   // There are no ties.
   claim every member: u32 {
     every other: u32 {
@@ -33,7 +35,7 @@ pub fn Queues.new() -> Queues {
 }
 
 // Returns the earliest-placed member that isn't away.
-pub fn Queues.first(self, queue: u32) -> u32? {
+pub inline fn Queues.first(self, queue: u32) -> u32? {
   claim if result is some(first) { @queue(first) == queue }
   claim every member: u32 {
     if @queue(member) == queue {
@@ -47,7 +49,7 @@ pub fn Queues.first(self, queue: u32) -> u32? {
 }
 
 // Puts a member back in its place, or gives it the last one if it has none.
-pub fn Queues.enter(edit self, queue: u32, member: u32, now: Int) {
+pub inline fn Queues.enter(edit self, queue: u32, member: u32, now: Int) {
   proved require @queue(member) is none and @is_all_before(now)
   claim @queue(member) == queue and @place(member) == ((old self).place(member) else now)
   claim moves_only(member, old self, self)
@@ -63,7 +65,7 @@ pub fn Queues.enter(edit self, queue: u32, member: u32, now: Int) {
 }
 
 // Takes a member out of its queue, and keeps its place.
-pub fn Queues.step_away(edit self, queue: u32, member: u32) {
+pub inline fn Queues.step_away(edit self, queue: u32, member: u32) {
   proved require @queue(member) == queue
   claim @queue(member) is none and @place(member) == (old self).place(member)
   claim moves_only(member, old self, self)

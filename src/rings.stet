@@ -96,18 +96,6 @@ pub fn Rings.remove(edit self, ring: u32, member: u32) {
   }
 }
 
-// Makes the first member the last.
-pub fn Rings.rotate(edit self, ring: u32, now: ProofOnly<Int>) {
-  proved require @first(ring) is not none and @is_all_before(now)
-  claim (old self).first(ring) is some(first)
-    and moves_only(first, Place { ring, since: now }, old self, self)
-
-  if @first(ring) is some(first) {
-    @places = proof_only(@places.with_entry(first, Place { ring, since: now }))
-    @firsts[ring] = @links[first].next
-  }
-}
-
 // The claims are written in terms of these definitions, which are never compiled.
 
 pub spec fn Rings.place(self, member: u32) -> Place? { @places.get(member) }

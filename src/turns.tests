@@ -1,12 +1,12 @@
 test "a client with many requests gets no more turns than one with few" {
   var turns = Turns.new()
-  for process in 10..14 { turns.add(0, 1, u32(process), proof_only(turns.latest + 1)) }
-  turns.add(0, 2, 20, proof_only(turns.latest + 1))
-  turns.add(0, 3, 30, proof_only(turns.latest + 1))
-  turns.add(0, 3, 31, proof_only(turns.latest + 1))
+  for process in 10..14 { turns.add(0, 1, u32(process), process) }
+  turns.add(0, 2, 20, 20)
+  turns.add(0, 3, 30, 30)
+  turns.add(0, 3, 31, 31)
 
   var order = List<u32>()
-  while turns.next(0, proof_only(turns.latest + 1)) is some(process) { order.push(process) }
+  while turns.next(0, 40 + order.size) is some(process) { order.push(process) }
   expect order == [10, 20, 30, 11, 31, 12, 13]
 }
 
@@ -18,29 +18,31 @@ type Step = toggle(Process) | next(Supervisor)
 test "processes keep their order, and no client is served twice while another waits" (
   steps: List<Step>,
 ) {
-  var turns = Turns.new(), queued = List<u32>()
+  var turns = Turns.new(), queued = List<u32>(), placed = List<u32>()
 
   // For each client, those that have been served since it last was, or began to wait.
   var overtakers = List.filled(6, List<u32>())
-  for step in steps {
+  for at, step in steps {
     match step {
-      :toggle(process) => if queued.find(process) is some(at) {
-        turns.remove(process / 9, process / 3, process)
-        _ = queued.remove(at)
+      :toggle(process) => if queued.has(process) {
+        turns.withdraw(process / 9, process / 3, process)
+        queued.retain(other => other != process)
       } else {
-        turns.add(process / 9, process / 3, process, proof_only(turns.latest + 1))
+        turns.add(process / 9, process / 3, process, at + 1)
         queued.push(process)
+        placed.push_unique(process)
       }
       :next(supervisor) => {
-        process = turns.next(supervisor, proof_only(turns.latest + 1)) else {
+        process = turns.next(supervisor, at + 1) else {
           expect not queued.any(other => other / 9 == supervisor)
           continue
         }
 
         client = process / 3
         expect process / 9 == supervisor
-        expect queued.filter(other => other / 3 == client).first() == process
+        expect placed.first_where(other => other / 3 == client and queued.has(other)) == process
         queued.retain(other => other != process)
+        placed.retain(other => other != process)
         for waiting in 0..6 {
           if waiting / 3 != supervisor { continue }
           expect not overtakers[waiting].has(client)
