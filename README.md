@@ -97,6 +97,9 @@ These hold for any filters, limits and order of calls. The claims are in
 - **Turns.** A parked call is in its own supervisor's queue until it's received, interrupted, failed
   or ended by an exit. `receive` returns none only if nothing is queued. Places are given, kept,
   given up and served exactly as listed above. So while one client waits, no other is served twice.
+- **Restarts.** Once a request is queued, no signal or exit lets anyone go ahead of it twice. Until its
+  client is served, whenever that has a request queued, `receive` picks no client that has been served
+  since. The same holds for its process, among those of the client.
 - **Answers.** A reply is accepted only for a pending request, from the supervisor that received it.
   A request that has ended never comes back, whoever has its process number, and an outcome never
   changes. A rejected reply changes nothing, and a `refuse` or `proceed` for a request that's held
