@@ -33,6 +33,11 @@ fn Host.serve(edit self, pid: Pid, answer: Answer) {
   verify(@kernel.resume(pid) is not none, "an answered caller resumes")
 }
 
+fn Host.interrupt(edit self, pid: Pid) {
+  verify(@kernel.signal(pid), "a queued call is interrupted")
+  _ = @kernel.resume(pid)
+}
+
 fn verify(holds: Bool, rule: Str) {
   if not holds { panic("broken: {rule}") }
 }
@@ -93,11 +98,32 @@ fn many_callers(client_count: Int) {
 
   host.park_all()
   measure("a signal and a resume, all over the queue", million, () => {
+    for step in 0..million { host.interrupt(host.pids[step * 7919 % million]) }
+  })
+
+  // The last caller is served here, so it's still the last when they all come back.
+  last = host.pids[million - 1]
+  measure("call, receive, reply and resume, with all the others away", million, () => {
+    for _ in 0..million {
+      host.park(last, short_path)
+      host.serve(last, :proceed)
+    }
+  })
+
+  measure("a restart, all over the queue", million, () => {
+    for step in 0..million { host.park(host.pids[step * 7907 % million], short_path) }
+  })
+
+  measure("interrupting and restarting one of those", million, () => {
     for step in 0..million {
       pid = host.pids[step * 7919 % million]
-      verify(host.kernel.signal(pid), "a queued call is interrupted")
-      _ = host.kernel.resume(pid)
+      host.interrupt(pid)
+      host.park(pid, short_path)
     }
+  })
+
+  measure("receive, reply and resume, each in the place that it first had", million, () => {
+    for at in 0..million { host.serve(host.pids[at], :refuse(13)) }
   })
 
   host.park_all()
