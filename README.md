@@ -97,9 +97,10 @@ These hold for any filters, limits and order of calls. The claims are in
 - **Turns.** A parked call is in its own supervisor's queue until it's received, interrupted, failed
   or ended by an exit. `receive` returns none only if nothing is queued. Places are given, kept,
   given up and served exactly as listed above. So while one client waits, no other is served twice.
-- **Restarts.** Once a request is queued, no signal or exit lets anyone go ahead of it twice. Until its
-  client is served, whenever that has a request queued, `receive` picks no client that has been served
-  since. The same holds for its process, among those of the client.
+- **Restarts.** Signals don't undo waiting. From when a request is queued until its client is served
+  or removed, a `receive` at which that client has a request queued picks no client that has been
+  served in the meantime. The same holds for its process, among those of the client, until it's served
+  or exits.
 - **Answers.** A reply is accepted only for a pending request, from the supervisor that received it.
   A request that has ended never comes back, whoever has its process number, and an outcome never
   changes. A rejected reply changes nothing, and a `refuse` or `proceed` for a request that's held
@@ -130,6 +131,8 @@ These hold for any filters, limits and order of calls. The claims are in
   can still change what that points to, so don't let such a call `proceed` on the strength of it.
 - A place is only of use with a request queued. It's up to the host to resume an interrupted process
   and let it call again.
+- A call that's interrupted after it was received has had its turn. A process that's always signaled
+  before its supervisor replies gets its turns, but never an answer.
 - They don't say that a supervisor ever calls `receive` or `reply`. Turns count the requests that
   are received, and not the time spent on them.
 - They don't cover time, or running out of memory.
@@ -144,12 +147,15 @@ These hold for any filters, limits and order of calls. The claims are in
   panics where it's made. For a number from outside, `Errno.of(number)` returns none instead.
 
 ## Speed
-A call's steps take constant time, apart from copying its bytes. Descriptors take logarithmic time,
-an exit visits the process's descriptors, and losing a supervisor visits its own processes.
+A call's steps take constant time, apart from copying its bytes. A call that takes a place back takes
+logarithmic time to queue and to leave the queue, and passing over those with nothing queued takes
+none. Descriptors take logarithmic time, an exit visits the process's descriptors, and losing a
+supervisor visits its own processes.
 [test/load.stet](test/load.stet) measured these on one core:
 
 | Call, receive, reply and resume | Time |
 |-|-:|
-| With a path of 31 bytes | 40 ns |
-| With 8,192 bytes | 150 ns |
-| With a million processes parked, in one client or a million | 160 ns |
+| With a path of 31 bytes | 45 ns |
+| With 8,192 bytes | 180 ns |
+| With a million processes parked, in one client or a million | 200 ns |
+| With a million restarted, in a scattered order | 1,300 ns |
