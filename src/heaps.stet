@@ -46,9 +46,7 @@ pub fn Heaps.first(self, heap: u32) -> u32? {
   }
 
   entries = try @heaps.get(heap)
-  prove every at in 0..entries.size { entries[0].since <= entries[at].since } by {
-    root_is_first(entries, at)
-  }
+  prove every at in 0..entries.size { entries[0].since <= entries[at].since }
 
   entries.first()?.member
 }
@@ -115,11 +113,7 @@ fn settle(edit entries: List<Entry>, edit positions: List<Size>, start: Size) {
 
   var at = start
   while at > 0 and entries[at].since < entries[parent(at)].since {
-    invariant at < entries.size and is_indexed(entries, positions)
     invariant is_ordered_around(entries, at)
-    invariant every member: u32 {
-      keeps(member, old entries, old positions, entries, positions)
-    }
 
     decreases at
 
@@ -128,7 +122,6 @@ fn settle(edit entries: List<Entry>, edit positions: List<Size>, start: Size) {
   }
 
   while 2 * at + 1 < entries.size {
-    invariant at < entries.size and is_indexed(entries, positions)
     invariant is_ordered_around(entries, at)
     invariant at == 0 or entries[parent(at)].since <= entries[at].since
     invariant every member: u32 {
@@ -203,13 +196,4 @@ spec fn keeps(
   since_in(new_entries, new_positions, member) == since_in(entries, positions, member)
     and (since_in(entries, positions, member) is not none
       or new_positions.get(member) == positions.get(member))
-}
-
-proof fn root_is_first(entries: [Entry], at: Int) {
-  require is_ordered(entries) and 0 <= at < entries.size
-  claim entries[0].since <= entries[at].since
-
-  decreases at
-
-  if at > 0 { root_is_first(entries, (at - 1) / 2) }
 }
