@@ -32,4 +32,15 @@ pub fn World.park(edit self, pid: Pid, path: Str = "/a") -> RequestId {
 // Has the supervisor receive its next request.
 pub fn World.receive(edit self) -> RequestId? { @kernel.receive(@supervisor)?.id }
 
+// Has the supervisor receive several times, and lists whose requests it got.
+pub fn World.receive_pids(edit self, count: Int) -> List<Pid?> {
+  List.filled_by(count, _ => @receive()?.pid)
+}
+
+// Adds a client, and starts some processes of it.
+pub fn World.add_plug_in(edit self, count: Int, is_patient: Bool = false) -> List<Pid> {
+  client = @kernel.add_client(@supervisor, filter(), is_patient)
+  List.filled_by(count, _ => @kernel.spawn(client))
+}
+
 pub fn events(history: History) -> List<Event> { history.entries().map(entry => entry.event) }
