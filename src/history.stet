@@ -15,7 +15,13 @@ RequestId is Shown {
 }
 
 // What a supervisor is asked to decide.
-pub data Request { id: RequestId, client: ClientId, number: CallNumber, arguments: Arguments }
+pub data Request {
+  id: RequestId,
+  client: ClientId,
+  number: CallNumber,
+  arguments: Arguments,
+  deadline: Time? = none,
+}
 
 // An error number, in Linux's range. A caller could take any other for success.
 pub type Errno = Int where 1 <= it <= 4095
@@ -27,6 +33,7 @@ pub type Outcome =
   | continued    // The host now runs the call, on the request's arguments.
   | interrupted  // A signal came first. To restart the call, the host makes it again.
   | supervisor_lost
+  | timed_out  // The host told a time that was at or after the request's deadline.
 
 pub type Event = queued | received | decided(Outcome) | resumed | exited
 

@@ -1,7 +1,7 @@
 // A kernel with one supervisor, one client and one process, for the other tests to start from.
 
 import syscall_proxy {
-  ClientId, Event, Filter, History, Kernel, Limits, Pid, RequestId, SupervisorId,
+  ClientId, Event, Filter, History, Kernel, Limits, Pid, RequestId, SupervisorId, Time,
 }
 
 pub const open = 2
@@ -23,8 +23,8 @@ pub fn World.new(limits: Limits = Limits {}) -> World {
 }
 
 // Parks a process in a call of open.
-pub fn World.park(edit self, pid: Pid, path: Str = "/a") -> RequestId {
-  admission = @kernel.call(pid, open, [0; 6], "{path}\0")
+pub fn World.park(edit self, pid: Pid, path: Str = "/a", deadline: Time? = none) -> RequestId {
+  admission = @kernel.call(pid, open, [0; 6], "{path}\0", deadline)
   :parked(id) = admission else panic("the call should be parked")
   id
 }
