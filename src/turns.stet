@@ -1,5 +1,6 @@
 // Decides whose request each supervisor gets next. Clients take turns, and so do each client's
 // processes. Each keeps its place until it's served or forgotten, even with nothing queued.
+// A client can be paused. It's then passed over, but it still gets and keeps places.
 //
 // Supervisors, clients and processes are all known here by small numbers that index lists.
 
@@ -8,45 +9,60 @@ import ./queues { Queues, moves_only }
 pub type Turns {
   pub readonly clients: Queues,    // A queue for each supervisor.
   pub readonly processes: Queues,  // A queue for each client.
+  paused: List<Bool> = [],
   pub readonly latest: ProofOnly<Int> = proof_only(0),
 }
-  // A client is in its supervisor's queue exactly when the client's own queue isn't empty.
+  // A client is in its supervisor's queue unless it's paused, or its own queue is empty.
   claim every client: u32 {
-    (@clients.queue(client) is none) == (@processes.first(client) is none)
+    (@clients.queue(client) is none) == (@is_paused(client) or @processes.first(client) is none)
+  }
+  // A client with a process queued has a place, even while it's paused.
+  claim every client: u32 {
+    @processes.first(client) is none or @clients.place(client) is not none
   }
   claim @clients.is_all_before(@latest + 1) and @processes.is_all_before(@latest + 1)
 
 pub fn Turns.new() -> Turns {
   claim result.latest == 0 and every member: u32 {
-    result.clients.place(member) is none and result.processes.place(member) is none
+    result.clients.place(member) is none
+      and result.processes.place(member) is none
+      and not result.is_paused(member)
   }
 
   Turns { clients: Queues.new(), processes: Queues.new() }
 }
+
+pub fn Turns.is_paused(self, client: u32) -> Bool { @paused.get(client) == true }
 
 // Queues a process. It and its client each get the last place, unless they have one already.
 pub fn Turns.add(edit self, supervisor: u32, client: u32, process: u32, now: Int) {
   proved require @latest < now and @processes.queue(process) is none
   proved require (@clients.queue(client) else supervisor) == supervisor
   claim @latest == now and moves(client, process, old self, self)
-  claim @clients.queue(client) == supervisor and @processes.queue(process) == client
+  claim @is_under(supervisor, client) and @processes.queue(process) == client
   claim @clients.place(client) == ((old @clients).place(client) else now)
   claim @processes.place(process) == ((old @processes).place(process) else now)
 
-  if @processes.first(client) is none { @clients.enter(supervisor, client, now) }
+  is_paused = @is_paused(client)
+  if @processes.first(client) is none {
+    @clients.enter(supervisor, client, now)
+    if is_paused { @clients.step_away(supervisor, client) }
+  }
+
   @processes.enter(client, process, now)
   @latest = proof_only(now)
 }
 
 // Takes a queued process out, wherever it is in the queue. Nobody loses a place.
 pub fn Turns.withdraw(edit self, supervisor: u32, client: u32, process: u32) {
-  proved require @processes.queue(process) == client and @clients.queue(client) == supervisor
+  proved require @processes.queue(process) == client and @is_under(supervisor, client)
   claim @latest == old @latest and moves(client, process, old self, self)
   claim @processes.queue(process) is none and (@clients.queue(client) else supervisor) == supervisor
   claim has_same_places(old self, self)
 
+  is_paused = @is_paused(client)
   @processes.step_away(client, process)
-  if @processes.first(client) is none { @clients.step_away(supervisor, client) }
+  if @processes.first(client) is none and not is_paused { @clients.step_away(supervisor, client) }
 }
 
 // Takes out the process whose turn it is. It and its client give up their places, and the client
@@ -79,11 +95,32 @@ pub fn Turns.next(edit self, supervisor: u32, now: Int) -> u32? {
   process
 }
 
+// Has `next` pass a client over from now on. Nobody loses a place.
+pub fn Turns.pause(edit self, supervisor: u32, client: u32) {
+  proved require not @is_paused(client) and (@clients.queue(client) else supervisor) == supervisor
+  claim @is_paused(client) and pauses_only(client, old self, self)
+
+  if @processes.first(client) is not none { @clients.step_away(supervisor, client) }
+  if client >= @paused.size { @paused.grow_to(Int(client) + 1, false) }
+  @paused[client] = true
+}
+
+// Lets a client be served again, from the place that it has.
+pub fn Turns.unpause(edit self, supervisor: u32, client: u32, now: Int) {
+  proved require @latest < now and @is_paused(client)
+  claim not @is_paused(client) and pauses_only(client, old self, self)
+  claim (@clients.queue(client) else supervisor) == supervisor
+
+  if @processes.first(client) is not none { @clients.enter(supervisor, client, now) }
+  @paused[client] = false
+}
+
 // Gives up the place of a process that isn't queued, so that its number can be reused.
 pub fn Turns.forget_process(edit self, process: u32) {
   proved require @processes.queue(process) is none
   claim @processes.place(process) is none and moves_only(process, old @processes, @processes)
   claim @latest == old @latest and identical(@clients, old @clients)
+  claim has_same_pauses(old self, self)
 
   @processes.forget(process)
 }
@@ -93,8 +130,12 @@ pub fn Turns.forget_client(edit self, client: u32) {
   proved require @processes.first(client) is none
   claim @clients.place(client) is none and moves_only(client, old @clients, @clients)
   claim @latest == old @latest and identical(@processes, old @processes)
+  claim every other: u32 {
+    @is_paused(other) == (other != client and (old self).is_paused(other))
+  }
 
   @clients.forget(client)
+  if @is_paused(client) { @paused[client] = false }
 }
 
 // The claims are written in terms of these definitions, which are never compiled.
@@ -106,8 +147,29 @@ pub spec fn has_same_places(before: Turns, after: Turns) -> Bool {
   }
 }
 
-// No other client or process has moved.
+pub spec fn has_same_pauses(before: Turns, after: Turns) -> Bool {
+  every client: u32 { after.is_paused(client) == before.is_paused(client) }
+}
+
+// The client is in this supervisor's queue, unless it's paused.
+pub spec fn Turns.is_under(self, supervisor: u32, client: u32) -> Bool {
+  @is_paused(client) or @clients.queue(client) == supervisor
+}
+
+// Nothing has changed but whether this client is passed over.
+spec fn pauses_only(client: u32, before: Turns, after: Turns) -> Bool {
+  after.latest == before.latest
+    and has_same_places(before, after)
+    and identical(after.processes, before.processes)
+    and moves_only(client, before.clients, after.clients)
+    and every other: u32 {
+      other == client or after.is_paused(other) == before.is_paused(other)
+    }
+}
+
+// No other client or process has moved, and the same clients are paused.
 spec fn moves(client: u32, process: u32, before: Turns, after: Turns) -> Bool {
   moves_only(client, before.clients, after.clients)
     and moves_only(process, before.processes, after.processes)
+    and has_same_pauses(before, after)
 }

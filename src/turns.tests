@@ -10,6 +10,32 @@ test "a client with many requests gets no more turns than one with few" {
   expect order == [10, 20, 30, 11, 31, 12, 13]
 }
 
+test "a paused client is passed over, and still gets and keeps its place" {
+  var turns = Turns.new()
+  is_paused_first = each(false, true)
+  if is_paused_first { turns.pause(0, 1) }
+  turns.add(0, 1, 10, 1)
+  turns.add(0, 1, 11, 2)
+  if not is_paused_first { turns.pause(0, 1) }
+  turns.add(0, 2, 20, 3)
+  turns.add(0, 3, 30, 4)
+  expect turns.next(0, 5) == 20
+
+  for process in [10, 11] { turns.withdraw(0, 1, u32(process)) }
+  turns.add(0, 1, 11, 6)
+  turns.add(0, 1, 10, 7)
+  turns.unpause(0, 1, 8)
+  expect List.filled_by(4, at => turns.next(0, 8 + at)) == [10, 30, 11, none]
+}
+
+test "a client's number isn't paused once it's forgotten" {
+  var turns = Turns.new()
+  turns.pause(0, 1)
+  turns.forget_client(1)
+  turns.add(0, 1, 10, 1)
+  expect turns.next(0, 2) == 10
+}
+
 // Each client has three processes, and each supervisor has three clients.
 type Process = u32 where it < 18
 type Supervisor = u32 where it < 2
