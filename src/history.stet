@@ -5,8 +5,9 @@ part of syscall_proxy
 // A count of the kernel's steps. It puts the events of different requests in order.
 pub type Tick = Size
 
-// Names one request for good. A process number may be reused, but a tick never is.
-pub type RequestId { pub readonly pid: Pid, queued_at: Tick }
+// Names one request for good. A process number may be reused, but a tick never is. The client's
+// slot lets a late reply find the request in hand, even after its process has gone.
+pub type RequestId { pub readonly pid: Pid, client_slot: u32, queued_at: Tick }
 
 pub RequestId is Equal
 

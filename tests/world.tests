@@ -1,7 +1,7 @@
 // A kernel with one supervisor, one client and one process, for the other tests to start from.
 
 import syscall_proxy {
-  ClientId, Event, Filter, History, Kernel, Limits, Pid, RequestId, SupervisorId, Time,
+  ClientId, Event, Filter, History, Kernel, Limits, Pid, RequestId, SupervisorId, Time, WorkLimit,
 }
 
 pub const open = 2
@@ -38,8 +38,13 @@ pub fn World.receive_pids(edit self, count: Int) -> List<Pid?> {
 }
 
 // Adds a client, and starts some processes of it.
-pub fn World.add_plug_in(edit self, count: Int, is_patient: Bool = false) -> List<Pid> {
-  client = @kernel.add_client(@supervisor, filter(), is_patient)
+pub fn World.add_plug_in(
+  edit self,
+  count: Int,
+  is_patient: Bool = false,
+  limit: WorkLimit? = none,
+) -> List<Pid> {
+  client = @kernel.add_client(@supervisor, filter(), is_patient, limit)
   List.filled_by(count, _ => @kernel.spawn(client))
 }
 
