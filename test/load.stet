@@ -1,6 +1,8 @@
 // Runs the kernel at sizes where a scan or a leak would show. It checks the answers, and prints the
 // time that each operation took.
-import syscall_proxy { Answer, ClientId, Descriptor, File, Filter, Kernel, Pid, SupervisorId }
+import syscall_proxy {
+  Answer, ClientId, Descriptor, File, Filter, Kernel, Pid, RequestId, SupervisorId, Time, WorkLimit,
+}
 
 const open = 2
 const million = 1_000_000
@@ -9,17 +11,18 @@ const short_path = "/usr/share/fonts/serif/bold.ttf\0"
 data Host { kernel: Kernel, supervisor: SupervisorId, pids: List<Pid> }
 
 // Deals the processes out to the clients, so that taking turns visits them in order.
-fn Host.new(client_count: Int, process_count: Int) -> Host {
+fn Host.new(client_count: Int, process_count: Int, limit: WorkLimit? = none) -> Host {
   var kernel = Kernel.new(), filter = Filter.new()
   filter.select(open, [:string, :value, :value])
   supervisor = kernel.add_supervisor()
-  clients: List<ClientId> = List.filled_by(client_count, _ => kernel.add_client(supervisor, filter))
+  clients: List<ClientId> =
+    List.filled_by(client_count, _ => kernel.add_client(supervisor, filter, limit: limit))
   pids = List.filled_by(process_count, at => kernel.spawn(clients[at % client_count]))
   Host { kernel, supervisor, pids }
 }
 
-fn Host.park(edit self, pid: Pid, memory: [u8]) {
-  verify(@kernel.call(pid, open, [0; 6], memory) is :parked(_), "a call is parked")
+fn Host.park(edit self, pid: Pid, memory: [u8], deadline: Time? = none) {
+  verify(@kernel.call(pid, open, [0; 6], memory, deadline) is :parked(_), "a call is parked")
 }
 
 fn Host.park_all(edit self) {
@@ -34,8 +37,21 @@ fn Host.serve(edit self, pid: Pid, answer: Answer) {
 }
 
 fn Host.interrupt(edit self, pid: Pid) {
-  verify(@kernel.signal(pid), "a queued call is interrupted")
+  verify(@kernel.signal(pid), "a pending call is interrupted")
   _ = @kernel.resume(pid)
+}
+
+// Receives a request and lets a signal end it, so that only a late reply can free it.
+fn Host.abandon(edit self, pid: Pid) -> RequestId {
+  request = @kernel.receive(@supervisor) else panic("a request is queued")
+  verify(request.id.pid == pid, "clients take turns")
+  @interrupt(pid)
+  request.id
+}
+
+fn Host.reply_late(edit self, id: RequestId) {
+  @kernel.reply(@supervisor, id, :proceed) catch :too_late { return }
+  panic("broken: a late reply is rejected")
 }
 
 fn verify(holds: Bool, rule: Str) {
@@ -138,8 +154,92 @@ fn many_callers(client_count: Int) {
   })
 }
 
+fn many_deadlines() {
+  var host = Host.new(1000, million)
+  Console.print("A million deadlines")
+  measure("a call, with its deadline in a scattered order", million, () => {
+    for step in 0..million {
+      at = step * 7919 % million
+      host.park(host.pids[at], short_path, Time(at + 1))
+    }
+  })
+
+  measure("asking for the earliest, and telling a time before it", million, () => {
+    for _ in 0..million {
+      verify(host.kernel.earliest_deadline() == 1, "the earliest is found")
+      verify(host.kernel.tell_time(0).is_empty(), "nobody is woken early")
+    }
+  })
+
+  measure("timing out one, which resumes and calls again", million, () => {
+    for at in 0..million {
+      pid = host.pids[at]
+      verify(host.kernel.tell_time(Time(at + 1)) == [pid], "just the one that's due is woken")
+      verify(host.kernel.resume(pid)?.outcome == :timed_out, "it has timed out")
+      host.park(pid, short_path, Time(2 * million - at))
+    }
+  })
+
+  measure("timing them all out at once, for each call", million, () => {
+    verify(host.kernel.tell_time(Time.max_value()) == host.pids, "every call times out")
+  })
+}
+
+fn many_full_clients() {
+  var host = Host.new(million, million, limit: 1), held = List<RequestId>()
+  Console.print("A million clients, each with a limit of 1")
+  host.park_all()
+  measure("filling one, which is interrupted and calls again", million, () => {
+    for at in 0..million {
+      held.push(host.abandon(host.pids[at]))
+      host.park(host.pids[at], short_path)
+    }
+  })
+
+  last = host.pids[million - 1]
+  host.reply_late(held.pop() else panic("there are a million"))
+  measure("call, receive, reply and resume, with all the others full", million, () => {
+    for _ in 0..million {
+      host.serve(last, :proceed)
+      verify(host.kernel.receive(host.supervisor) is none, "a full client is passed over")
+      host.park(last, short_path)
+    }
+  })
+
+  measure("a late reply, in a scattered order", million, () => {
+    for step in 0..held.size { host.reply_late(held[step * 7919 % held.size]) }
+  })
+
+  measure("receive, reply and resume, each in the place that it kept", million, () => {
+    for at in 0..million { host.serve(host.pids[at], :refuse(13)) }
+  })
+}
+
+fn many_in_hand() {
+  var host = Host.new(1, 1, limit: million), held = List<RequestId>()
+  pid = host.pids[0]
+  Console.print("One client, with a limit of a million")
+  measure("call, receive, signal and resume, until it's full", million, () => {
+    for _ in 0..million {
+      host.park(pid, short_path)
+      held.push(host.abandon(pid))
+    }
+  })
+
+  host.park(pid, short_path)
+  verify(host.kernel.receive(host.supervisor) is none, "a full client is passed over")
+  measure("a late reply, in a scattered order", million, () => {
+    for step in 0..million { host.reply_late(held[step * 7919 % million]) }
+  })
+
+  host.serve(pid, :proceed)
+}
+
 fn main() {
   Console.print("One process")
   one_caller()
   for client_count in [1, 1000, million] { many_callers(client_count) }
+  many_deadlines()
+  many_full_clients()
+  many_in_hand()
 }
