@@ -43,7 +43,7 @@ spec fn Kernel.is_in_hand_of(self, supervisor: SupervisorId, id: RequestId) -> B
 }
 
 // The request is a patient client's, and has been received.
-spec fn Kernel.waits_patiently(self, id: RequestId) -> Bool {
+internal spec fn Kernel.waits_patiently(self, id: RequestId) -> Bool {
   @history(id) is some(history)
     and history.received_at is not none
     and @is_patient(history.request.client)
@@ -105,7 +105,7 @@ internal spec fn keeps_the_past(before: Kernel, after: Kernel) -> Bool {
 }
 
 // A client keeps what it was added with, and one that has been removed never comes back.
-spec fn changes_no_client(before: Kernel, after: Kernel) -> Bool {
+internal spec fn changes_no_client(before: Kernel, after: Kernel) -> Bool {
   every id: ClientId {
     if id.added_at <= before.now and after.client(id) is some(later) {
       before.client(id) is some(earlier)
@@ -456,5 +456,22 @@ internal spec fn frees(
       is_freed = id == freed and before.supervisor_of_client(client) == supervisor
       after.is_in_hand(client, id) == (before.is_in_hand(client, id) and not is_freed)
     }
+  }
+}
+
+// A set with the same requests as a client's hand has the same size.
+internal proof fn counts_agree(
+  kernel: Kernel,
+  client: ClientId,
+  limit: WorkLimit,
+  ids: Set<RequestId>,
+) {
+  require kernel.limit(client) == limit
+  require every id: RequestId { ids.has(id) == kernel.is_in_hand(client, id) }
+  claim ids.size <= limit and kernel.is_full(client) == (ids.size == limit)
+
+  if kernel.client(client)?.hand is some(hand) {
+    prove ids == hand.ids
+    prove ids.size == hand.ids.size
   }
 }
