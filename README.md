@@ -2,7 +2,8 @@
 A simulated kernel facility, in the manner of Linux's seccomp user notification. It parks a process
 that makes a selected system call, copies the arguments once, and queues them for a supervisor. The
 supervisor refuses the call, answers with a new descriptor, or lets it continue on the copy. Either
-side may die, and the caller may get a signal, at any stage.
+side may die, and the caller may get a signal, at any stage. For slow calls, there are
+[patience, deadlines and limits](#slow-calls).
 
 A `Kernel` is a plain value that never waits and does no input or output. Your program, the *host*,
 keeps the processes' memory, schedules them, and runs the calls that are let through.
@@ -50,12 +51,14 @@ lost supervisor. Build it with `stet build demo/main.stet -o tmp/demo`.
 | `spawn(client)` | Starts a process, and returns its number. |
 | `call(pid, number, registers, memory)` | Returns `parked`, `not_selected` (run it as usual), or one of two failures for the caller: `bad_arguments` and `no_supervisor`. |
 | `receive(supervisor)` | Returns the request whose turn it is, if any is queued. |
-| `reply(supervisor, id, answer)` | Answers with `refuse(errno)`, `give(file)` or `proceed`. If it fails, nothing has changed. |
+| `reply(supervisor, id, answer)` | Answers with `refuse(errno)`, `give(file)` or `proceed`. If it fails, nothing has changed, except that a late one frees a request that's in hand. |
 | `resume(pid)` | Returns the outcome and the history, or none if the caller has to go on waiting. After `continued`, run the call on `history.request.arguments`. |
 | `signal(pid)` | Interrupts a call that has no outcome yet. To restart it, call again. |
 | `exit(pid)` | Ends a process, and returns its open files and the history of any call that it was in. |
 | `lose_supervisor(supervisor)` | Fails its pending calls, and returns the processes to resume. |
 | `file(pid, descriptor)`, `close(pid, descriptor)` | Look up or close a descriptor that a reply installed. |
+| `tell_time(time)` | Times out the pending requests whose deadlines have come, and returns the processes to resume. |
+| `earliest_deadline()` | Returns the earliest deadline of any pending request, if there is one. |
 | `history(id)`, `is_pending(id)` | Look at a request that hasn't ended. |
 
 A filter gives each of a call's arguments, up to six, a kind: `value`, `string`, `record(size)`, or
@@ -64,25 +67,48 @@ A filter gives each of a call's arguments, up to six, a kind: `value`, `string`,
 knows only of those that a reply installed. If your host opens any itself, as for a continued `open`,
 raise `first_descriptor` from 3 and number them below it.
 
-| If the request is | A signal | The caller's exit | Losing the supervisor |
-|-|-|-|-|
-| queued | withdraws it, as `interrupted` | withdraws it | fails it |
-| received | interrupts it, and the answer is `too_late` | ends it, and the answer is `too_late` | fails it |
-| answered | changes nothing | hands any new file back to the host | changes nothing |
+| If the request is | A signal | The caller's exit | Losing the supervisor | Telling a time at or after its deadline |
+|-|-|-|-|-|
+| queued | withdraws it, as `interrupted` | withdraws it | fails it | withdraws it, as `timed_out` |
+| received | interrupts it, and the answer is `too_late`, unless its client is patient | ends it, and the answer is `too_late` | fails it | times it out, and the answer is `too_late` |
+| answered | changes nothing | hands any new file back to the host | changes nothing | changes nothing |
 
 Clients have places in their supervisor's turns, and processes in their client's queue.
 - When a process parks, it and its client each get the last place, unless they have one.
-- `receive` serves the earliest-placed client that has a request queued, and within it the
-  earliest-placed process that has one. Those with nothing queued are passed over, and keep their places.
-- A process gives up its place only when its request is received, or it exits. So after a signal
-  withdraws a queued request, the next call that it parks stands where that one stood, whatever it is.
+- `receive` serves the earliest-placed client that has a request queued and isn't full, and within it
+  the earliest-placed process that has one. Those that are passed over keep their places.
+- A process gives up its place only when its request is received, or it exits. So after a signal or a
+  timeout withdraws a queued request, the next call that it parks stands where that one stood, whatever
+  it is.
 - A client gives up its place only when it's served or removed. Once served, it goes to the back if it
   has another request queued, and otherwise has no place.
 - A new process or client never inherits a place.
 
 A history lists `queued`, `received`, `decided(outcome)`, and `resumed` or `exited`, as far as they
 happened, each with a tick of the kernel's clock. `resume` or `exit` hands it over once, and the
-kernel then forgets it, so memory doesn't grow with the number of calls.
+kernel then forgets it, so memory doesn't grow with the number of calls. Only the id of a request
+that's in hand under a limit is kept longer, until it's freed or its client is removed.
+
+## Slow calls
+Each of these is optional.
+
+**Patience.** After `add_client(supervisor, filter, is_patient: true)`, a signal doesn't interrupt a
+request of that client once it's received. `signal` returns false and records nothing, so the host has
+to keep the signal, and deliver it after the caller resumes.
+
+**Deadlines.** `call(pid, number, registers, memory, deadline: time)` takes a time on the host's own
+clock, from 0 to 2^64 − 1, which the supervisor sees as `request.deadline`. Give it again on a restart.
+Only `tell_time` times a call out, and the kernel doesn't remember the time. So sleep no later than
+`earliest_deadline()`, tell the time, and resume the processes that it returns.
+
+**A limit on work in hand.** After `add_client(supervisor, filter, limit: 2)`, the client is *full*
+while the supervisor has two of its requests *in hand*. Its calls still park, but `receive` passes it
+over. A request is in hand from when it's received until that supervisor replies to it, and the reply
+is accepted or `too_late`. A signal, a timeout or an exit frees nothing, since the worker is still busy.
+
+**A supervisor has to reply to every request that it receives,** even one that it knows is no longer
+pending, and has to reply again after `no_free_descriptor`. Each that it drops uses up part of the
+client's limit for good.
 
 ## What's proved
 These hold for any filters, limits and order of calls. The claims are in
@@ -94,25 +120,35 @@ These hold for any filters, limits and order of calls. The claims are in
 - **Arguments.** A request holds exactly the values and bytes that its signature picks out of the
   registers and memory, within the limit. It never changes, so a caller resumes with what the
   supervisor saw.
-- **Turns.** A parked call is in its own supervisor's queue until it's received, interrupted, failed
-  or ended by an exit. `receive` returns none only if nothing is queued. Places are given, kept,
-  given up and served exactly as listed above. So while one client waits, no other is served twice.
-- **Restarts.** Signals don't undo waiting. From when a request is queued until its client is served
-  or removed, a `receive` at which that client has a request queued picks no client that has been
-  served in the meantime. The same holds for its process, among those of the client, until it's served
-  or exits.
+- **Turns.** A parked call is in its own supervisor's queue until it's received, interrupted, timed
+  out, failed or ended by an exit. `receive` returns none only if every client with a request queued is
+  full. Places are given, kept, given up and served exactly as listed above. So while one client waits,
+  no other is served twice. A full client isn't waiting.
+- **Restarts.** Signals, timeouts and being full don't undo waiting. From when a request is queued until
+  its client is served or removed, a `receive` at which that client has a request queued and isn't full
+  picks no client that has been served in the meantime. The same holds for its process, among those of
+  the client, until it's served or exits.
 - **Answers.** A reply is accepted only for a pending request, from the supervisor that received it.
   A request that has ended never comes back, whoever has its process number, and an outcome never
-  changes. A rejected reply changes nothing, and a `refuse` or `proceed` for a request that's held
-  is always accepted. Every refusal that a caller resumes with has an errno from 1 to 4095.
+  changes. A rejected reply changes nothing, except that a late one frees a request that's in hand.
+  A `refuse` or `proceed` for a pending request that the supervisor has received is always accepted.
+  Every refusal that a caller resumes with has an errno from 1 to 4095.
 - **Descriptors.** Only an accepted `give` adds one. It's the lowest free one within the limits, the
-  outcome names it, and it's still open for that file when the caller resumes. A `give` for a request
-  that's held is rejected only if none is free. `close` closes and returns just the one that it's
-  given, and `exit` returns exactly the process's open files, in the order of their descriptors.
+  outcome names it, and it's still open for that file when the caller resumes. A `give` for a pending
+  request that the supervisor has received is rejected only if none is free. `close` closes and returns
+  just the one that it's given, and `exit` returns exactly the process's open files, in the order of
+  their descriptors.
 - **Signals and lost supervisors.** A signal to its process interrupts a pending call, and nothing
-  else does. Losing a supervisor fails all of its pending calls, returns just their processes, once
-  each, and changes no other request. Nothing else gives that outcome, and nobody is left waiting for
-  a lost supervisor.
+  else does. But once a patient client's request is received, a signal changes nothing. Losing a
+  supervisor fails all of its pending calls, returns just their processes, once each, and changes no
+  other request. Nothing else gives that outcome, and nobody is left waiting for a lost supervisor.
+- **Deadlines.** A request keeps the deadline that its call was given. `tell_time` times out every
+  pending request whose deadline is at or before the time, and changes no other. It returns just their
+  processes, once each and lowest first, and if there are none it changes nothing at all. Nothing else
+  gives that outcome. `earliest_deadline` is exactly the earliest of any pending request.
+- **Limits.** A supervisor never has more of a client's requests in hand than its limit, and the client
+  is full only when it has that many. That counts what the supervisor has received and hasn't replied to
+  with a reply that was accepted or too late, whatever any process or other supervisor does.
 - **Other processes.** `spawn`, `call`, `receive`, `reply`, `resume`, `signal`, `close` and `exit`
   change no call or descriptor but those of the one process concerned.
 - **Histories.** Each event is recorded by the step that it describes, with that step's tick, and
@@ -132,9 +168,11 @@ These hold for any filters, limits and order of calls. The claims are in
 - A place is only of use with a request queued. It's up to the host to resume an interrupted process
   and let it call again.
 - A call that's interrupted after it was received has had its turn. A process that's always signaled
-  before its supervisor replies gets its turns, but never an answer.
-- They don't say that a supervisor ever calls `receive` or `reply`. Turns count the requests that
-  are received, and not the time spent on them.
+  before its supervisor replies gets its turns, but never an answer, unless its client is patient.
+- They don't say that a supervisor ever calls `receive` or `reply`, or that the host tells the time.
+  Turns count the requests that are received, and not the time spent on them.
+- A limit belongs to one client. If the host removes a plug-in's client and adds another, the new one
+  starts with nothing in hand, though workers may still be busy with the old one's requests.
 - They don't cover time, or running out of memory.
 
 ## What's only tested, or checked as it runs
@@ -142,20 +180,26 @@ These hold for any filters, limits and order of calls. The claims are in
   and which error wins when arguments are both out of reach and too large. The models check the proved
   rules too, with clients that have different filters.
 - Other tests cover the default limits on bytes and on the first descriptor, and race callers,
-  workers, signals and a crash as tasks.
-- A signature with more than six arguments, a position outside 0 to 5, or an errno outside 1 to 4095
-  panics where it's made. For a number from outside, `Errno.of(number)` returns none instead.
+  workers, signals, a clock and a crash as tasks.
+- A signature with more than six arguments, a position outside 0 to 5, an errno outside 1 to 4095, or a
+  limit below 1 panics where it's made. For a number from outside, `Errno.of(number)` and
+  `WorkLimit.of(number)` return none instead.
 
 ## Speed
 A call's steps take constant time, apart from copying its bytes. A call that takes a place back takes
-logarithmic time to queue and to leave the queue, and passing over those with nothing queued takes
-none. Descriptors take logarithmic time, an exit visits the process's descriptors, and losing a
-supervisor visits its own processes.
+logarithmic time to queue and to leave the queue, and passing over those that are full or have nothing
+queued takes none. A deadline or a limit adds logarithmic time to a request, and `tell_time` visits only
+those that it times out. Descriptors take logarithmic time, an exit visits the process's descriptors,
+and losing a supervisor visits its own processes. These are averages, since a step sometimes resizes a
+table. That takes about 20 ms for a client with a million requests in hand.
 [test/load.stet](test/load.stet) measured these on one core:
 
 | Call, receive, reply and resume | Time |
 |-|-:|
-| With a path of 31 bytes | 45 ns |
-| With 8,192 bytes | 180 ns |
-| With a million processes parked, in one client or a million | 200 ns |
+| With a path of 31 bytes | 50 ns |
+| With 8,192 bytes | 190 ns |
+| With a million processes parked, in one client or a million | 210 ns |
 | With a million restarted, in a scattered order | 1,300 ns |
+| With a million other clients full | 65 ns |
+
+With a million deadlines pending, timing out one call and making it again takes about 1,000 ns.
