@@ -470,8 +470,5 @@ internal proof fn counts_agree(
   require every id: RequestId { ids.has(id) == kernel.is_in_hand(client, id) }
   claim ids.size <= limit and kernel.is_full(client) == (ids.size == limit)
 
-  if kernel.client(client)?.hand is some(hand) {
-    prove ids == hand.ids
-    prove ids.size == hand.ids.size
-  }
+  if kernel.client(client)?.hand is some(hand) { prove ids == hand.ids }
 }
