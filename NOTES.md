@@ -1,17 +1,22 @@
 # Notes
 
 ## Open questions about the spec
-None.
+- Should a client that moves back to a supervisor start afresh there too? The ticket on moves says
+  that a client starts with nothing in hand. But a supervisor that it returns to may still have its
+  requests, and would then get more than the limit, which rule 9 forbids. Rule 9 is kept: those
+  requests count again, until that supervisor replies to them. Every other move starts afresh.
 
 ## Rules that must always hold
 1. The arguments that are acted on are exactly the bytes that the supervisor saw, whatever the caller
    does to its memory afterward.
 2. A late answer never reaches a different call, or a new process that has the old one's number.
 3. A process gains a descriptor only together with a successful reply, and that reply tells it which.
-4. Losing a supervisor fails all of its pending calls, and nobody else's. No selected call gets
-   through without a supervisor.
+4. Losing a supervisor fails all of its pending calls, and nobody else's. Its calls are those that
+   are queued for it, and those that it received, even if their client has moved since. No selected
+   call gets through without a supervisor.
 5. Clients take turns, and signals and exits win nobody an extra one: while one client waits, no
    other is served twice. A full client counts as having nothing to receive, and so isn't waiting.
+   A client that's moved gives up its place, and begins a new wait.
 6. Every request ends once, with at most one outcome, and its history says what happened to it.
 7. Every refusal that a caller sees has an errno from 1 to 4095.
 8. A signal never costs a client or a process its place, and it's served at the first `receive` where
@@ -22,6 +27,8 @@ None.
 10. Telling the time leaves no request pending whose deadline has come, and times out no other.
     Nothing else times a call out.
 11. No signal interrupts a patient client's request once it's received.
+12. A request is received at most once, and only by the supervisor that its client has at that moment.
+13. A move ends no request, and changes no outcome and no descriptor.
 
 ## Other rules that a user would notice
 - A host has one kernel, for all of its supervisors, and never goes back to a saved copy.
@@ -45,8 +52,9 @@ None.
 - A restarted call is a new request, with its own id, copy and history.
 - A call that's refused before it's parked makes no request, and so has no history. Rejected answers
   and signals that interrupt nothing aren't in a history either.
-- A client can't move to another supervisor. Once its own is lost, its selected calls fail with
-  `no_supervisor`, even if their arguments are bad too.
+- Once a client's supervisor is lost, its selected calls fail with `no_supervisor` until it's moved,
+  even if their arguments are bad too.
+- A move to another supervisor takes one tick, though no history shows it.
 - Process numbers start at 0, and the one that was freed last is reused first.
 - A new process has no descriptors. A reply gives it the lowest free one, from 3 by default.
 - A parked process can't close a descriptor.
