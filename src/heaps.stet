@@ -51,6 +51,13 @@ pub fn Heaps.first(self, heap: u32) -> u32? {
   entries.first()?.member
 }
 
+pub fn Heaps.members(self, heap: u32) -> List<u32> {
+  claim every member: u32 { result.has(member) == (@place(member)?.ring == heap) }
+
+  entries = @heaps.get(heap) else return []
+  entries.map(entry => entry.member)
+}
+
 pub fn Heaps.push(edit self, heap: u32, member: u32, since: Int) {
   proved require @place(member) is none
   claim moves_only(member, Place { ring: heap, since }, old self, self)

@@ -48,6 +48,13 @@ pub inline fn Queues.first(self, queue: u32) -> u32? {
   if @since(returned) < @since(stayed) { returned } else { stayed }
 }
 
+// Lists the members that aren't away, in no particular order.
+pub fn Queues.members(self, queue: u32) -> List<u32> {
+  claim every member: u32 { result.has(member) == (@queue(member) == queue) }
+
+  @rings.members(queue) + @heaps.members(queue)
+}
+
 // Puts a member back in its place, or gives it the last one if it has none.
 pub inline fn Queues.enter(edit self, queue: u32, member: u32, now: Int) {
   proved require @queue(member) is none and @is_all_before(now)

@@ -2,7 +2,7 @@ type Member = u32 where it < 10
 type Step = toggle(Member) | forget(Member)
 
 // A member's queue is the lowest bit of its number.
-test "the first member is the earliest-placed that isn't away" (steps: List<Step>) {
+test "a queue has those that aren't away, and the earliest-placed is first" (steps: List<Step>) {
   var queues = Queues.new(), placed = List<u32>(), present = Set<u32>()
   for now, step in steps {
     match step {
@@ -21,8 +21,9 @@ test "the first member is the earliest-placed that isn't away" (steps: List<Step
     }
 
     for queue in 0..3 {
-      expect queues.first(u32(queue))
-        == placed.first_where(member => member % 2 == queue and present.has(member))
+      members = placed.filter(member => member % 2 == queue and present.has(member))
+      expect queues.first(u32(queue)) == members.first()
+      expect queues.members(u32(queue)).sorted() == members.sorted()
     }
   }
 }

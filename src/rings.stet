@@ -60,6 +60,28 @@ pub fn Rings.new() -> Rings {
 
 pub fn Rings.first(self, ring: u32) -> u32? { try @firsts.get(ring) }
 
+pub fn Rings.members(self, ring: u32) -> List<u32> {
+  claim terminates
+  claim every member: u32 { result.has(member) == (@place(member)?.ring == ring) }
+
+  first = @first(ring) else return []
+  var members: List<u32> = [first], last = first
+  while @links[last].next != first {
+    invariant @place(last)?.ring == ring and members.all_distinct(member => member)
+    invariant every member: u32 {
+      members.has(member) == (member == last or @is_ahead(member, last))
+    }
+
+    decreases (1 << 32) - members.size
+
+    last = @links[last].next
+    members.push(last)
+    proof pigeonhole_in_range(members, member => Int(member), 0, 1 << 32)
+  }
+
+  members
+}
+
 pub fn Rings.push(edit self, ring: u32, member: u32, now: ProofOnly<Int>) {
   proved require @place(member) is none and @is_all_before(now)
   claim moves_only(member, Place { ring, since: now }, old self, self)
