@@ -115,6 +115,27 @@ pub fn Turns.unpause(edit self, supervisor: u32, client: u32, now: Int) {
   @paused[client] = false
 }
 
+// Has a client give up its place under one supervisor. It gets the last one under another if it has
+// a process queued, and is no longer paused. Its processes keep their places.
+pub fn Turns.move_client(edit self, from: u32, to: u32, client: u32, now: Int) {
+  proved require @latest < now and (@clients.queue(client) else from) == from
+  claim @latest == now and identical(@processes, old @processes)
+  claim moves_only(client, old @clients, @clients) and unpauses_only(client, old self, self)
+  claim if @processes.first(client) is none {
+    @clients.place(client) is none
+  } else {
+    @clients.place(client) == now and @clients.queue(client) == to
+  }
+
+  is_paused = @is_paused(client)
+  has_queued = @processes.first(client) is not none
+  if has_queued and not is_paused { @clients.step_away(from, client) }
+  @clients.forget(client)
+  if has_queued { @clients.enter(to, client, now) }
+  if is_paused { @paused[client] = false }
+  @latest = proof_only(now)
+}
+
 // Gives up the place of a process that isn't queued, so that its number can be reused.
 pub fn Turns.forget_process(edit self, process: u32) {
   proved require @processes.queue(process) is none
@@ -130,9 +151,7 @@ pub fn Turns.forget_client(edit self, client: u32) {
   proved require @processes.first(client) is none
   claim @clients.place(client) is none and moves_only(client, old @clients, @clients)
   claim @latest == old @latest and identical(@processes, old @processes)
-  claim every other: u32 {
-    @is_paused(other) == (other != client and (old self).is_paused(other))
-  }
+  claim unpauses_only(client, old self, self)
 
   @clients.forget(client)
   if @is_paused(client) { @paused[client] = false }
@@ -165,6 +184,13 @@ spec fn pauses_only(client: u32, before: Turns, after: Turns) -> Bool {
     and every other: u32 {
       other == client or after.is_paused(other) == before.is_paused(other)
     }
+}
+
+// This client isn't paused, and every other is as paused as it was.
+spec fn unpauses_only(client: u32, before: Turns, after: Turns) -> Bool {
+  every other: u32 {
+    after.is_paused(other) == (other != client and before.is_paused(other))
+  }
 }
 
 // No other client or process has moved, and the same clients are paused.

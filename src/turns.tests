@@ -36,6 +36,27 @@ test "a client's number isn't paused once it's forgotten" {
   expect turns.next(0, 2) == 10
 }
 
+test "a moved client goes last, and isn't paused, and its processes keep their order" {
+  var turns = Turns.new()
+  turns.add(0, 1, 11, 1)
+  turns.add(0, 1, 10, 2)
+  turns.add(1, 2, 20, 3)
+  if each(false, true) { turns.pause(0, 1) }
+  turns.move_client(0, 1, 1, 4)
+  expect turns.next(0, 5) is none
+  expect List.filled_by(4, at => turns.next(1, 5 + at)) == [20, 11, 10, none]
+}
+
+test "a client that's moved with nothing queued has no place" {
+  var turns = Turns.new()
+  turns.add(0, 1, 10, 1)
+  turns.withdraw(0, 1, 10)
+  turns.move_client(0, 1, 1, 2)
+  turns.add(1, 2, 20, 3)
+  turns.add(1, 1, 10, 4)
+  expect List.filled_by(3, at => turns.next(1, 5 + at)) == [20, 10, none]
+}
+
 // Each client has three processes, and each supervisor has three clients.
 type Process = u32 where it < 18
 type Supervisor = u32 where it < 2
