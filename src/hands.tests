@@ -16,3 +16,33 @@ test "a limit is 1 or more" {
   expect WorkLimit.of(each(-1, 0)) is none
   expect WorkLimit.of(each(1, Int.max_value())) is not none
 }
+
+test "a new holder has nothing in hand, and a former one has what it hasn't freed" {
+  var hands = Hands<Int, Int>.new(1, 2)
+  for id in [10, 11] { hands.add(id) }
+  hands.move_to(2, _ => true)
+  expect hands.present.ids.is_empty()
+
+  hands.add(20)
+  hands.remove(1, 10)
+  hands.remove(1, 20)
+  hands.remove(2, 11)
+  expect hands.present.ids.keys() == [20]
+  hands.move_to(1, _ => true)
+  expect hands.present.ids.keys() == [11]
+
+  hands.remove(2, 20)
+  expect hands.former.is_empty()
+}
+
+test "the hands of lost holders don't pile up, and a live one's is kept" {
+  var hands = Hands<Int, Int>.new(0, 1)
+  for next in 1..100 {
+    hands.add(next)
+    hands.move_to(next, holder => holder == 0 or holder == next)
+    expect hands.former.size <= 2
+  }
+
+  hands.move_to(0, _ => true)
+  expect hands.present.ids.keys() == [1]
+}
