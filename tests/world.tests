@@ -33,8 +33,11 @@ pub fn World.park(edit self, pid: Pid, path: Str = "/a", deadline: Time? = none)
 pub fn World.receive(edit self) -> RequestId? { @kernel.receive(@supervisor)?.id }
 
 // Has the supervisor receive several times, and lists whose requests it got.
-pub fn World.receive_pids(edit self, count: Int) -> List<Pid?> {
-  List.filled_by(count, _ => @receive()?.pid)
+pub fn World.receive_pids(edit self, count: Int) -> List<Pid?> { @receives(@supervisor, count) }
+
+// The same, for any supervisor.
+pub fn World.receives(edit self, supervisor: SupervisorId, count: Int) -> List<Pid?> {
+  List.filled_by(count, _ => @kernel.receive(supervisor)?.id.pid)
 }
 
 // Adds a client, and starts some processes of it.
