@@ -7,6 +7,15 @@ internal spec fn Kernel.has_ended(self, id: RequestId) -> Bool {
   id.queued_at <= @now and @history(id) is none
 }
 
+// A supervisor has been added, and is gone.
+internal spec fn Kernel.is_lost(self, supervisor: SupervisorId) -> Bool {
+  @was_added(supervisor) and not @has_supervisor(supervisor)
+}
+
+internal spec fn Kernel.was_added(self, supervisor: SupervisorId) -> Bool {
+  supervisor.added_at <= @now
+}
+
 // This supervisor has received the request, and it still needs an answer.
 internal spec fn Kernel.is_held_by(self, supervisor: SupervisorId, id: RequestId) -> Bool {
   @is_pending(id)
