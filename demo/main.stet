@@ -89,4 +89,12 @@ fn main() {
   Console.print("The call is made again, and the supervisor dies")
   call_open(edit kernel, heir, "/etc/keys\0")
   for woken in kernel.lose_supervisor(supervisor) { resume(edit kernel, woken) }
+
+  Console.print("The plug-in is moved to a new supervisor, and calls again")
+  successor = kernel.add_supervisor()
+  kernel.move_client(plug_in, successor)
+  call_open(edit kernel, heir, "/fonts/serif\0")
+  retried = receive(edit kernel, successor)
+  answer(edit kernel, successor, retried)
+  resume(edit kernel, heir)
 }

@@ -15,6 +15,8 @@ const expected = """
     process 0, /etc/keys: queued, received, decided(interrupted), resumed
   The call is made again, and the supervisor dies
     process 0, /etc/keys: queued, decided(supervisor_lost), resumed
+  The plug-in is moved to a new supervisor, and calls again
+    process 0, /fonts/serif: queued, received, decided(opened(3, 700)), resumed
   """
 
 test "the demo tells each request's story" {
