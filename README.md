@@ -3,7 +3,8 @@ A simulated kernel facility, in the manner of Linux's seccomp user notification.
 that makes a selected system call, copies the arguments once, and queues them for a supervisor. The
 supervisor refuses the call, answers with a new descriptor, or lets it continue on the copy. Either
 side may die, and the caller may get a signal, at any stage. For slow calls, there are
-[patience, deadlines and limits](#slow-calls).
+[patience, deadlines and limits](#slow-calls). After a crash, or for an upgrade, a plug-in can
+[move to another supervisor](#crashes-and-upgrades).
 
 A `Kernel` is a plain value that never waits and does no input or output. Your program, the *host*,
 keeps the processes' memory, schedules them, and runs the calls that are let through.
@@ -41,13 +42,14 @@ fn main() {
   }
 }
 ```
-[demo/main.stet](demo/main.stet) goes on to a swapped path, a reused process number, a signal and a
-lost supervisor. Build it with `stet build demo/main.stet -o tmp/demo`.
+[demo/main.stet](demo/main.stet) goes on to a swapped path, a reused process number, a signal, a
+lost supervisor and a move. Build it with `stet build demo/main.stet -o tmp/demo`.
 
 | Call | What it does |
 |-|-|
 | `add_supervisor()` | Adds a supervisor. There may be many. |
 | `add_client(supervisor, filter)`, `remove_client(client)` | A client is one plug-in. Its processes share one place in the supervisor's turns. |
+| `move_client(client, supervisor)` | Sends a client's queued requests and later calls to another supervisor. |
 | `spawn(client)` | Starts a process, and returns its number. |
 | `call(pid, number, registers, memory)` | Returns `parked`, `not_selected` (run it as usual), or one of two failures for the caller: `bad_arguments` and `no_supervisor`. |
 | `receive(supervisor)` | Returns the request whose turn it is, if any is queued. |
@@ -80,14 +82,15 @@ Clients have places in their supervisor's turns, and processes in their client's
 - A process gives up its place only when its request is received, or it exits. So after a signal or a
   timeout withdraws a queued request, the next call that it parks stands where that one stood, whatever
   it is.
-- A client gives up its place only when it's served or removed. Once served, it goes to the back if it
-  has another request queued, and otherwise has no place.
+- A client gives up its place only when it's served, moved or removed. Once served or moved, it goes to
+  the back of its supervisor's turns if it has a request queued, and otherwise has no place.
 - A new process or client never inherits a place.
 
 A history lists `queued`, `received`, `decided(outcome)`, and `resumed` or `exited`, as far as they
 happened, each with a tick of the kernel's clock. `resume` or `exit` hands it over once, and the
 kernel then forgets it, so memory doesn't grow with the number of calls. Only the id of a request
-that's in hand under a limit is kept longer, until it's freed or its client is removed.
+that's in hand under a limit is kept longer, until it's freed or its client is removed. Those that
+a lost supervisor had are dropped by that client's later moves.
 
 ## Slow calls
 Each of these is optional.
@@ -110,24 +113,57 @@ is accepted or `too_late`. A signal, a timeout or an exit frees nothing, since t
 pending, and has to reply again after `no_free_descriptor`. Each that it drops uses up part of the
 client's limit for good.
 
+## Crashes and upgrades
+To recover from a crash, report the loss, add another supervisor, and move each plug-in to it. The
+kernel doesn't list a supervisor's clients, so keep that list in the host.
+
+```stet
+fn recover(edit kernel: Kernel, crashed: SupervisorId, plug_ins: [ClientId]) -> SupervisorId {
+  woken = kernel.lose_supervisor(crashed)
+  successor = kernel.add_supervisor()
+  for plug_in in plug_ins { kernel.move_client(plug_in, successor) }
+
+  // These calls have failed as `supervisor_lost`. Return an error to each caller, or call again.
+  for pid in woken { _ = kernel.resume(pid) }
+  successor
+}
+```
+Before you make a call again, see whether its history has `received`. If so, the crashed supervisor
+may have done some of the work. To spare the calls that are only queued, move the plug-ins first, and
+then report the loss.
+
+To upgrade a supervisor, move its clients while it runs, let it answer what it has received, and then
+call `lose_supervisor`.
+
+- A moved client keeps its id, filter, patience and limit. Its processes keep their numbers, their
+  descriptors and their places within it.
+- Its queued requests go with it, unchanged. One that has been received stays with the supervisor that
+  received it. Only that one can answer it, and it fails if that one is lost.
+- The client starts with nothing in hand, so one that was left full is served at once. The exception is
+  a move back to a supervisor that still has its requests in hand. Those count again, as that supervisor
+  would otherwise pass the limit.
+- A move wakes nobody, and adds nothing to a history.
+- It fails with `no_such_client`, or else with `no_such_supervisor` if the new one has been lost.
+  Otherwise, a move to the supervisor that the client already has changes nothing.
+
 ## What's proved
 These hold for any filters, limits and order of calls. The claims are in
 [syscall_proxy.stet](syscall_proxy.stet), and [proved.stet](proved.stet) has those about many steps.
 
-- **Admission.** A process keeps the filter and the supervisor that its client was given. A call is
-  `not_selected` exactly when it isn't in that filter. Any other is parked, unless the reason given
-  is true: the supervisor is lost, an argument is out of reach, or the arguments pass the limit.
+- **Admission.** A process keeps the filter that its client was given. A call is `not_selected` exactly
+  when it isn't in that filter. Any other is parked, unless the reason given is true: the client's
+  supervisor is lost, an argument is out of reach, or the arguments pass the limit.
 - **Arguments.** A request holds exactly the values and bytes that its signature picks out of the
   registers and memory, within the limit. It never changes, so a caller resumes with what the
   supervisor saw.
-- **Turns.** A parked call is in its own supervisor's queue until it's received, interrupted, timed
-  out, failed or ended by an exit. `receive` returns none only if every client with a request queued is
-  full. Places are given, kept, given up and served exactly as listed above. So while one client waits,
-  no other is served twice. A full client isn't waiting.
+- **Turns.** A parked call is queued for its client's supervisor until it's received, interrupted,
+  timed out, failed or ended by an exit. `receive` returns none only if every client with a request
+  queued is full. Places are given, kept, given up and served exactly as listed above. So while one
+  client waits for a supervisor, that serves no other twice. A full client isn't waiting.
 - **Restarts.** Signals, timeouts and being full don't undo waiting. From when a request is queued until
-  its client is served or removed, a `receive` at which that client has a request queued and isn't full
-  picks no client that has been served in the meantime. The same holds for its process, among those of
-  the client, until it's served or exits.
+  its client is served, moved or removed, a `receive` at which that client has a request queued and
+  isn't full picks no client that has been served in the meantime. The same holds for its process, among
+  those of the client and through any moves, until it's served or exits.
 - **Answers.** A reply is accepted only for a pending request, from the supervisor that received it.
   A request that has ended never comes back, whoever has its process number, and an outcome never
   changes. A rejected reply changes nothing, except that a late one frees a request that's in hand.
@@ -147,8 +183,13 @@ These hold for any filters, limits and order of calls. The claims are in
   processes, once each and lowest first, and if there are none it changes nothing at all. Nothing else
   gives that outcome. `earliest_deadline` is exactly the earliest of any pending request.
 - **Limits.** A supervisor never has more of a client's requests in hand than its limit, and the client
-  is full only when it has that many. That counts what the supervisor has received and hasn't replied to
-  with a reply that was accepted or too late, whatever any process or other supervisor does.
+  is full only when its present supervisor has that many. That counts what the supervisor has received
+  and hasn't replied to with a reply that was accepted or too late, whatever any process or other
+  supervisor does, and however the client is moved.
+- **Moves.** A request is received at most once, and only by the supervisor that its client has at that
+  moment. It then stays with that supervisor. Only a move changes a client's supervisor, and it takes
+  along just that client's queued requests. It ends no request, and changes no history, outcome or
+  descriptor. A move to the supervisor that the client already has changes nothing at all.
 - **Other processes.** `spawn`, `call`, `receive`, `reply`, `resume`, `signal`, `close` and `exit`
   change no call or descriptor but those of the one process concerned.
 - **Histories.** Each event is recorded by the step that it describes, with that step's tick, and
@@ -172,7 +213,9 @@ These hold for any filters, limits and order of calls. The claims are in
 - They don't say that a supervisor ever calls `receive` or `reply`, or that the host tells the time.
   Turns count the requests that are received, and not the time spent on them.
 - A limit belongs to one client. If the host removes a plug-in's client and adds another, the new one
-  starts with nothing in hand, though workers may still be busy with the old one's requests.
+  starts with nothing in hand, though workers may still be busy with the old one's requests. It also
+  counts each supervisor apart, so after a move the old and the new one may each have that many.
+- A client that's moved goes to the back, so a host that keeps moving one can keep it from being served.
 - They don't cover time, or running out of memory.
 
 ## What's only tested, or checked as it runs
@@ -180,7 +223,7 @@ These hold for any filters, limits and order of calls. The claims are in
   and which error wins when arguments are both out of reach and too large. The models check the proved
   rules too, with clients that have different filters.
 - Other tests cover the default limits on bytes and on the first descriptor, and race callers,
-  workers, signals, a clock and a crash as tasks.
+  workers, signals, a clock, moves and crashes as tasks.
 - A signature with more than six arguments, a position outside 0 to 5, an errno outside 1 to 4095, or a
   limit below 1 panics where it's made. For a number from outside, `Errno.of(number)` and
   `WorkLimit.of(number)` return none instead.
@@ -190,8 +233,9 @@ A call's steps take constant time, apart from copying its bytes. A call that tak
 logarithmic time to queue and to leave the queue, and passing over those that are full or have nothing
 queued takes none. A deadline or a limit adds logarithmic time to a request, and `tell_time` visits only
 those that it times out. Descriptors take logarithmic time, an exit visits the process's descriptors,
-and losing a supervisor visits its own processes. These are averages, since a step sometimes resizes a
-table. That takes about 20 ms for a client with a million requests in hand.
+and a move visits its client's queued requests. Losing a supervisor visits its own processes, and those
+that were moved away and haven't called since. These are averages, since a step sometimes resizes or
+sweeps a table. Resizing takes about 20 ms for a client with a million requests in hand.
 [test/load.stet](test/load.stet) measured these on one core:
 
 | Call, receive, reply and resume | Time |
@@ -202,4 +246,6 @@ table. That takes about 20 ms for a client with a million requests in hand.
 | With a million restarted, in a scattered order | 1,300 ns |
 | With a million other clients full | 65 ns |
 
-With a million deadlines pending, timing out one call and making it again takes about 1,000 ns.
+With a million deadlines pending, timing out one call and making it again takes about 1,000 ns. On a
+machine about half as fast, a move took 150 ns for each of a million queued requests, and moving a
+client with one took 45 ns, beside a million others.
