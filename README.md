@@ -89,8 +89,8 @@ Clients have places in their supervisor's turns, and processes in their client's
 A history lists `queued`, `received`, `decided(outcome)`, and `resumed` or `exited`, as far as they
 happened, each with a tick of the kernel's clock. `resume` or `exit` hands it over once, and the
 kernel then forgets it, so memory doesn't grow with the number of calls. Only the id of a request
-that's in hand under a limit is kept longer, until it's freed or its client is removed. Those that
-a lost supervisor had are dropped by that client's later moves.
+that's in hand under a limit is kept longer, until it's freed or its client is removed. Losing the
+supervisor doesn't drop those ids. Later moves may, and they don't pile up over many crashes.
 
 ## Slow calls
 Each of these is optional.
@@ -158,13 +158,14 @@ These hold for any filters, limits and order of calls. The claims are in
   supervisor saw.
 - **Turns.** A parked call is queued for its client's supervisor until it's received, interrupted,
   timed out, failed or ended by an exit. `receive` returns none only if every client with a request
-  queued is full. Places are given, kept, given up and served exactly as listed above. So while one
-  client waits for a supervisor, that serves no other twice. A full client isn't waiting.
-- **Restarts.** Signals, timeouts and being full don't undo waiting. From when a request is queued until
-  its client is served, moved or removed, a `receive` at which that client has a request queued and
-  isn't full picks no client that has been served in the meantime. The same holds for its process, among
-  those of the client and through any moves, until it's served or exits.
-- **Answers.** A reply is accepted only for a pending request, from the supervisor that received it.
+  queued for that supervisor is full. Places follow the rules under [Using it](#using-it) exactly. So
+  while one client waits, its supervisor serves no other client twice. A full client isn't waiting.
+- **Restarts.** Signals, timeouts and being full cost nobody a place. Once a client has queued a request,
+  it stays ahead of every client that's served after that, until it's served, moved or removed. It's
+  passed over only while it's full or has nothing queued. In the same way, a process keeps its
+  place within its client until it's served or exits, even through a move.
+- **Answers.** A reply is accepted only for a pending request, which is one with no outcome yet, and
+  only from the supervisor that received it. The outcome is the one that the reply asked for.
   A request that has ended never comes back, whoever has its process number, and an outcome never
   changes. A rejected reply changes nothing, except that a late one frees a request that's in hand.
   A `refuse` or `proceed` for a pending request that the supervisor has received is always accepted.
@@ -174,18 +175,20 @@ These hold for any filters, limits and order of calls. The claims are in
   request that the supervisor has received is rejected only if none is free. `close` closes and returns
   just the one that it's given, and `exit` returns exactly the process's open files, in the order of
   their descriptors.
-- **Signals and lost supervisors.** A signal to its process interrupts a pending call, and nothing
-  else does. But once a patient client's request is received, a signal changes nothing. Losing a
-  supervisor fails all of its pending calls, returns just their processes, once each, and changes no
-  other request. Nothing else gives that outcome, and nobody is left waiting for a lost supervisor.
+- **Signals.** A signal interrupts its process's pending call, unless the client is patient and the
+  request has been received. Then it changes nothing. Only a signal interrupts a call.
+- **Lost supervisors.** Losing a supervisor fails every pending call that's queued for it or that it
+  received, even from a client that has since moved. It returns just their processes, once each, and
+  changes no other request. Nothing else gives `supervisor_lost`, and nobody is left waiting for a lost
+  supervisor.
 - **Deadlines.** A request keeps the deadline that its call was given. `tell_time` times out every
   pending request whose deadline is at or before the time, and changes no other. It returns just their
   processes, once each and lowest first, and if there are none it changes nothing at all. Nothing else
-  gives that outcome. `earliest_deadline` is exactly the earliest of any pending request.
-- **Limits.** A supervisor never has more of a client's requests in hand than its limit, and the client
-  is full only when its present supervisor has that many. That counts what the supervisor has received
-  and hasn't replied to with a reply that was accepted or too late, whatever any process or other
-  supervisor does, and however the client is moved.
+  gives `timed_out`. `earliest_deadline` is exactly the earliest of any pending request.
+- **Limits.** No supervisor ever has more of a client's requests in hand than the client's limit. The
+  client is full only when its present supervisor has that many. A request stays in a live
+  supervisor's hand until that one gives a reply that's accepted or too late. No signal, timeout, exit
+  or move frees it, and nor does another supervisor's reply.
 - **Moves.** A request is received at most once, and only by the supervisor that its client has at that
   moment. It then stays with that supervisor. Only a move changes a client's supervisor, and it takes
   along just that client's queued requests. It ends no request, and changes no history, outcome or
@@ -193,8 +196,8 @@ These hold for any filters, limits and order of calls. The claims are in
 - **Other processes.** `spawn`, `call`, `receive`, `reply`, `resume`, `signal`, `close` and `exit`
   change no call or descriptor but those of the one process concerned.
 - **Histories.** Each event is recorded by the step that it describes, with that step's tick, and
-  never changes. Only `resume` and `exit` end a request. They hand over, once, the history that the
-  kernel kept with that ending added, and `entries` lists exactly its events, oldest first.
+  never changes. Only `resume` and `exit` end a request, and they hand over its whole history, once.
+  `entries` lists exactly a history's events, oldest first.
 - **Misuse.** A method fails with a `HostError` only when that error is true, and then changes nothing.
 - **Panics.** No method that changes a kernel panics, unless the clock or a count passes 2^56, or
   there are 2^32 processes, clients or supervisors at once. No index is out of range anywhere.
