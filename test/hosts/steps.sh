@@ -14,13 +14,30 @@ new_host() {
   cat >"$hosts/$1/src/main.stet"
 }
 
-# expect_release NAME OUTPUT: releases a host, and checks what the release prints when it's run.
-expect_release() {
+# release NAME: tests and releases a host.
+release() {
   echo "Releasing $1"
   (cd "$hosts/$1" && stet release </dev/null)
+}
+
+# expect_release NAME OUTPUT: releases a host, and checks what the release prints when it's run.
+expect_release() {
+  release "$1"
   printed=$("$hosts/$1/out/main")
   if [ "$printed" != "$2" ]; then
     echo "$1 printed \"$printed\", and not \"$2\"" >&2
     exit 1
   fi
+}
+
+# readme_example N: prints README.md's Nth example.
+readme_example() {
+  awk -v wanted="$1" '
+    /^```/ { is_wanted = $0 == "```stet" && ++count == wanted; next }
+    is_wanted' README.md
+}
+
+# Lists the operations in README.md's table.
+readme_operations() {
+  grep '^| `' README.md | cut -d '|' -f 2 | grep -o '`[a-z_]*(' | tr -d '`('
 }
