@@ -50,3 +50,18 @@ test "a new descriptor can't be closed before its caller has heard of it" {
   world.kernel.reply(world.supervisor, id, :give(70))
   expect world.kernel.close(world.pid, Descriptor(3)) fails :parked
 }
+
+test "a repeated reply is too late, though the caller has the file, and it changes nothing" {
+  var world = World.new()
+  a = world.add_plug_in(3, limit: 1)
+  ids = a.map(pid => world.park(pid))
+  expect world.receive() == ids[0]
+  world.kernel.reply(world.supervisor, ids[0], :give(700))
+  expect world.receive() == ids[1]
+
+  expect world.kernel.reply(world.supervisor, ids[0], :give(700)) fails :too_late
+  expect world.kernel.resume(a[0])?.outcome == :opened(3, 700)
+  expect world.kernel.reply(world.supervisor, ids[0], :give(700)) fails :too_late
+  expect world.kernel.file(a[0], 3) == 700 and world.kernel.file(a[0], 4) is none
+  expect world.receive() is none
+}
