@@ -36,6 +36,8 @@
   time.
 - A signal interrupts a call that the supervisor holds, unless its client is patient. The supervisor
   learns of that, or of a timeout, when its answer is rejected, so it has to be ready to undo its work.
+- A supervisor is done with a request once a reply is accepted or too late, and mustn't send another.
+  A rejection says only that this reply gave nothing.
 - An answer stands once it's given, even if a signal arrives, the deadline comes or the supervisor dies
   before the caller resumes.
 - A client's patience and limit are fixed when it's added.

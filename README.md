@@ -31,7 +31,7 @@ fn main() {
     is_allowed = request.arguments.bytes(0) == "/fonts/serif".bytes
     kernel.reply(supervisor, request.id, if is_allowed { :give(File(700)) } else { :refuse(13) })
       catch error {
-        // The caller didn't get the file, so close it here.
+        // This reply gave nothing. If you opened a file just for it, close that here.
         Log.line("{request.id}: {error}")
         if error is :no_free_descriptor { kernel.reply(supervisor, request.id, :refuse(24)) }
       }
@@ -53,7 +53,7 @@ lost supervisor and a move. Build it with `stet build demo/main.stet -o tmp/demo
 | `spawn(client)` | Starts a process, and returns its number. |
 | `call(pid, number, registers, memory)` | Returns `parked`, `not_selected` (run it as usual), or one of two failures for the caller: `bad_arguments` and `no_supervisor`. |
 | `receive(supervisor)` | Returns the request whose turn it is, if any is queued. |
-| `reply(supervisor, id, answer)` | Answers with `refuse(errno)`, `give(file)` or `proceed`. If it fails, nothing has changed, except that a late one frees a request that's in hand. |
+| `reply(supervisor, id, answer)` | Answers with `refuse(errno)`, `give(file)` or `proceed`. If it fails, nothing has changed, except that a late one frees a request that's in hand. [Don't repeat one](#replies-and-files). |
 | `resume(pid)` | Returns the outcome and the history, or none if the caller has to go on waiting. After `continued`, run the call on `history.request.arguments`. |
 | `signal(pid)` | Interrupts a call that has no outcome yet. To restart it, call again. |
 | `exit(pid)` | Ends a process, and returns its open files and the history of any call that it was in. |
@@ -92,6 +92,17 @@ kernel then forgets it, so memory doesn't grow with the number of calls. Only th
 that's in hand under a limit is kept longer, until it's freed or its client is removed. Losing the
 supervisor doesn't drop those ids. Later moves may, and they don't pile up over many crashes.
 
+## Replies and files
+**A supervisor is done with a request once a reply is accepted or `too_late`, and mustn't send
+another.** The kernel forgets ended requests, so a repeat can't be told from a late reply. Both are
+`too_late`, though after a repeated `give` the caller may be using the file. After `no_free_descriptor`
+the supervisor isn't done, and has to reply again.
+
+A rejection says only that *this* reply gave nothing. So close the file that it offered only if no
+accepted reply has given that file, to this caller or another, and you won't offer it again. A file
+that was given comes back to the host from `close` or `exit`, once for each descriptor. If you give one
+file several times, count them, and keep it open until the last has come back.
+
 ## Slow calls
 Each of these is optional.
 
@@ -110,7 +121,7 @@ over. A request is in hand from when it's received until that supervisor replies
 is accepted or `too_late`. A signal, a timeout or an exit frees nothing, since the worker is still busy.
 
 **A supervisor has to reply to every request that it receives,** even one that it knows is no longer
-pending, and has to reply again after `no_free_descriptor`. Each that it drops uses up part of the
+pending, until it's [done with it](#replies-and-files). Each that it drops uses up part of the
 client's limit for good.
 
 ## Crashes and upgrades
@@ -174,7 +185,7 @@ These hold for any filters, limits and order of calls. The claims are in
   outcome names it, and it's still open for that file when the caller resumes. A `give` for a pending
   request that the supervisor has received is rejected only if none is free. `close` closes and returns
   just the one that it's given, and `exit` returns exactly the process's open files, in the order of
-  their descriptors.
+  their descriptors. A request gives its caller no file until a reply to it is accepted.
 - **Signals.** A signal interrupts its process's pending call, unless the client is patient and the
   request has been received. Then it changes nothing. Only a signal interrupts a call.
 - **Lost supervisors.** Losing a supervisor fails every pending call that's queued for it or that it

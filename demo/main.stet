@@ -31,7 +31,7 @@ fn receive(edit kernel: Kernel, supervisor: SupervisorId) -> Frozen<Request> {
 
 fn answer(edit kernel: Kernel, supervisor: SupervisorId, request: Request) {
   kernel.reply(supervisor, request.id, decide(request)) catch error {
-    // A real supervisor would now close any file that it had opened for this request.
+    // This reply gave nothing, but font_file stays open, since other replies have given it.
     Console.print("  the answer for {path_of(request)} is rejected: {error}")
   }
 }
