@@ -56,3 +56,43 @@ false true true
 true true
 true true
 []"
+
+new_host recovery <<END
+import vendor/syscall_proxy { ClientId, Filter, Kernel, SupervisorId }
+
+$(readme_example 2)
+
+fn main() {
+  var kernel = Kernel.new()
+  crashed = kernel.add_supervisor()
+  _ = recover(edit kernel, crashed, [kernel.add_client(crashed, Filter.new())])
+}
+END
+cat >"$hosts/recovery/src/main.tests" <<'END'
+import vendor/syscall_proxy { Pid }
+
+fn filter() -> Filter {
+  var selected = Filter.new()
+  selected.select(2, [])
+  selected
+}
+
+fn park(edit kernel: Kernel, pid: Pid) { expect kernel.call(pid, 2, [0; 6], "") is :parked(_) }
+
+test "recovery passes over a removed client, and finishes" {
+  var kernel = Kernel.new()
+  s = kernel.add_supervisor()
+  clients = List.filled_by(3, _ => kernel.add_client(s, filter()))
+  (b1, c1) = (kernel.spawn(clients[1]), kernel.spawn(clients[2]))
+  kernel.remove_client(clients[0])
+  for pid in [b1, c1] { park(edit kernel, pid) }
+
+  successor = recover(edit kernel, s, clients)
+  expect kernel.receive(s) fails :no_such_supervisor
+  for pid in [b1, c1] { expect kernel.resume(pid) fails :not_parked }
+  for pid in [c1, b1] { park(edit kernel, pid) }
+  expect List.filled_by(3, _ => kernel.receive(successor)?.id.pid) == [c1, b1, none]
+  expect kernel.move_client(clients[0], successor) fails :no_such_client
+}
+END
+release recovery
