@@ -61,9 +61,9 @@ fn plain_copy(signature: Signature, registers: Registers, bytes: [u8], max_bytes
         all.push(none)
         continue
       }
-      :string => none
-      :buffer(at) => i128(registers[at])
-      :record(fixed) => i128(fixed)
+      :string | :nullable(:string) => none
+      :buffer(at) | :nullable(:buffer(at)) => i128(registers[at])
+      :record(fixed) | :nullable(:record(fixed)) => i128(fixed)
     }
 
     if size is some(n) and total + n > max_bytes { return :error(:too_large) }
