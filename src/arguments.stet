@@ -139,8 +139,10 @@ pub spec fn Arguments.is_copy_of(
   memory: [u8],
 ) -> Bool {
   every at in 0..register_count {
-    match signature.get(at) {
+    is_null = signature.get(at) is some(marked) and is_null_pointer(marked, registers[at])
+    @is_null(at) == is_null and match signature.get(at) {
       none => @value(at) is none and @bytes(at) is none
+      some(_) if is_null => @value(at) is none and @bytes(at) is none
       some(:value) => @value(at) == registers[at] and @bytes(at) is none
       some(kind) => @value(at) is none
         and @bytes(at) is some(bytes)
@@ -149,15 +151,16 @@ pub spec fn Arguments.is_copy_of(
   }
 }
 
-// Every argument lies inside the caller's memory.
+// Every argument that isn't null lies inside the caller's memory.
 pub spec fn are_in_reach(kinds: [Kind], registers: Registers, memory: [u8]) -> Bool {
   kinds.size <= register_count and every at, kind in kinds {
     size = size_of(kind, registers[at], registers, memory)
-    if kind is :string | :nullable(:string) {
-      ends_in(memory, registers[at])
-    } else {
-      size == 0 or registers[at] + size <= memory.size
-    }
+    is_null_pointer(kind, registers[at])
+      or if kind is :string | :nullable(:string) {
+        ends_in(memory, registers[at])
+      } else {
+        size == 0 or registers[at] + size <= memory.size
+      }
   }
 }
 
@@ -171,7 +174,12 @@ pub spec fn total_size(kinds: [Kind], registers: Registers, memory: [u8]) -> Int
     + size_of(kinds[last], registers[last], registers, memory)
 }
 
+spec fn is_null_pointer(kind: Kind, register: Int) -> Bool {
+  kind is :nullable(_) and register == 0
+}
+
 spec fn size_of(kind: Kind, address: Int, registers: Registers, memory: [u8]) -> Int {
+  if is_null_pointer(kind, address) { return 0 }
   match kind {
     :value => 0
     :string | :nullable(:string) => string_size(memory, address)
@@ -199,9 +207,11 @@ spec fn slot_holds(
   memory: [u8],
 ) -> Bool {
   0 <= at < register_count and match slot {
-    :unused | :null => false
+    :unused => false
+    :null => is_null_pointer(kind, registers[at])
     :value(value) => kind is :value and value == registers[at]
     :span(from, to) => from <= to <= copied.size
+      and not is_null_pointer(kind, registers[at])
       and is_pointed_to(copied[from..to], kind, registers[at], registers, memory)
   }
 }

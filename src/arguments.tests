@@ -56,6 +56,11 @@ type Plain = bytes(List<Text?>) | error(CopyError)
 fn plain_copy(signature: Signature, registers: Registers, bytes: [u8], max_bytes: u32) -> Plain {
   var all = List<Text?>(), total = 0
   for position, kind in signature {
+    if kind is :nullable(_) and registers[position] == 0 {
+      all.push("null")
+      continue
+    }
+
     size: i128? = match kind {
       :value => {
         all.push(none)
@@ -101,7 +106,9 @@ test "it agrees with a copy that's made a byte at a time" (
     :bytes(expected) => {
       arguments = copy_in(signature, registers, space, u32(max_bytes))
       for at, text in expected {
-        expect arguments.bytes(at).map(found => found.map(b => "{Int(b)} ").join("")) == text
+        copied = arguments.bytes(at).map(found => found.map(b => "{Int(b)} ").join(""))
+        expect arguments.is_null(at) == (text == "null")
+        expect copied == if text == "null" { none } else { text }
       }
     }
   }
