@@ -29,6 +29,9 @@
 11. No signal interrupts a patient client's request once it's received.
 12. A request is received at most once, and only by the supervisor that its client has at that moment.
 13. A move ends no request, and changes no outcome and no descriptor.
+14. An argument is null exactly when it's nullable and its register is 0. Every other is copied in the
+    same way, whether or not it's nullable.
+15. A separate project that adds the package can be released, whichever of its operations it uses.
 
 ## Other rules that a user would notice
 - A host has one kernel, for all of its supervisors, and never goes back to a saved copy.
@@ -50,7 +53,8 @@
 - Arguments are only copied in. A supervisor can't write to a caller's memory, and addresses inside
   a copied record aren't followed.
 - A string's closing zero byte isn't copied, and doesn't count toward the limit.
-- Address 0 is an ordinary address, and an empty buffer may have any address.
+- An empty buffer may have any address. A nullable one at address 0 is null, and not empty.
+- A null buffer's size isn't kept, unless the filter also takes that register as a value.
 - A restarted call is a new request, with its own id, copy and history.
 - A call that's refused before it's parked makes no request, and so has no history. Rejected answers
   and signals that interrupt nothing aren't in a history either.

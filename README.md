@@ -69,6 +69,19 @@ A filter gives each of a call's arguments, up to six, a kind: `value`, `string`,
 knows only of those that a reply installed. If your host opens any itself, as for a continued `open`,
 raise `first_descriptor` from 3 and number them below it.
 
+Address 0 is ordinary, unless you mark a string, buffer or record as *nullable*, as in
+`filter.select(utimensat, [:value, :nullable(:string), :nullable(:record(32)), :value])`. Such an argument
+is null if its register is 0. Nothing is copied for it, so it counts no bytes, and is never out of reach
+or too large, whatever its size. At any other address, it's copied as usual. A request's `arguments`
+tell them all apart:
+
+| The argument at position `n` is | `value(n)` | `bytes(n)` | `is_null(n)` |
+|-|-|-|-|
+| a value | the value | none | false |
+| a string, buffer or record | none | its bytes, which may be empty | false |
+| null | none | none | true |
+| left out by the filter | none | none | false |
+
 | If the request is | A signal | The caller's exit | Losing the supervisor | Telling a time at or after its deadline |
 |-|-|-|-|-|
 | queued | withdraws it, as `interrupted` | withdraws it | fails it | withdraws it, as `timed_out` |
@@ -168,8 +181,9 @@ These hold for any filters, limits and order of calls. The claims are in
   when it isn't in that filter. Any other is parked, unless the reason given is true: the client's
   supervisor is lost, an argument is out of reach, or the arguments pass the limit.
 - **Arguments.** A request holds exactly the values and bytes that its signature picks out of the
-  registers and memory, within the limit. It never changes, so a caller resumes with what the
-  supervisor saw.
+  registers and memory, within the limit. An argument is null exactly when it's nullable and its
+  register is 0. It then has no value or bytes, and is never the one that's out of reach or too large.
+  A request never changes, so a caller resumes with what the supervisor saw.
 - **Turns.** A parked call is queued for its client's supervisor until it's received, interrupted,
   timed out, failed or ended by an exit. `receive` returns none only if every client with a request
   queued for that supervisor is full. Places follow the rules under [Using it](#using-it) exactly. So

@@ -44,7 +44,7 @@ pub fn Arguments.value(self, position: Position) -> u64? {
   if @slots[position] is :value(value) { value } else { none }
 }
 
-// Returns what an address pointed to, or none if the argument at this position wasn't an address.
+// Returns what an address pointed to, or none if this argument is null or wasn't an address.
 pub fn Arguments.bytes(self, position: Position) -> [u8]? {
   if @slots[position] is :span(from, to) { @copied[from..to] } else { none }
 }
@@ -83,6 +83,10 @@ pub fn copy_in(
     source = match kind {
       :value => {
         slots[position] = :value(register)
+        continue
+      }
+      :nullable(_) if register == 0 => {
+        slots[position] = :null
         continue
       }
       :string | :nullable(:string) => string_at(memory, register, room)
