@@ -1,14 +1,14 @@
 // The requests that each supervisor has in hand for one client, up to that client's limit.
 
+import ./peaks { Peak }
+
 // How many of a client's requests its supervisor may have in hand at once.
 pub type WorkLimit = Int where it >= 1
 
 pub type Hand<Id: Key + Copy + Owned> {
   pub readonly limit: WorkLimit,
   pub readonly ids: Set<Id> = Set(),
-
-  // The most that `ids` has held since it was last shrunk.
-  peak: Size = 0,
+  peak: Peak = Peak.new(),
 }
   claim @ids.size <= @limit
 
@@ -26,7 +26,7 @@ pub fn Hand.add(edit self, id: Id) {
   claim every other: Id { @ids.has(other) == (other == id or (old @ids).has(other)) }
 
   @ids.add(id)
-  @peak = max(@peak, @ids.size)
+  @peak.raise_to(@ids.size)
 }
 
 // Returns whether the request was in hand.
@@ -36,13 +36,7 @@ pub fn Hand.remove(edit self, id: Id) -> Bool {
   claim every other: Id { @ids.has(other) == (other != id and (old @ids).has(other)) }
 
   if not @ids.swap_remove(id) { return false }
-
-  // Otherwise each client would keep room for the most that it has ever had in hand.
-  if @ids.size < @peak / 4 {
-    @ids.shrink_to_fit()
-    @peak = @ids.size
-  }
-
+  if @peak.needs_shrinking(@ids.size) { @ids.shrink_to_fit() }
   true
 }
 
@@ -52,6 +46,7 @@ pub type Hands<Holder: Key + Copy + Owned, Id: Key + Copy + Owned> {
   pub readonly holder: Holder,
   pub readonly present: Hand<Id>,
   former: Map<Holder, Hand<Id>> = Map(),
+  former_peak: Peak = Peak.new(),
 
   // The size of `former` after it was last swept.
   swept_size: Size = 0,
@@ -103,6 +98,7 @@ pub fn Hands.remove(edit self, holder: Holder, id: Id) {
     edit hand = @former[holder]
     _ = hand.remove(id)
     if hand.ids.is_empty() { @former.swap_remove(holder) }
+    if @former_peak.needs_shrinking(@former.size) { @former.shrink_to_fit() }
   }
 }
 
@@ -119,6 +115,7 @@ pub fn Hands.move_to(edit self, holder: Holder, is_alive: pure fn(Holder) -> Boo
   next = @former.swap_remove(holder) else Hand<Id>.new(@present.limit)
   left = replace(edit @present, next)
   if not left.ids.is_empty() { @former[@holder] = left }
+  @former_peak.raise_to(@former.size)
   @holder = holder
 
   // Otherwise each crash would leave a hand behind for good. Waiting until their number has doubled
@@ -127,6 +124,8 @@ pub fn Hands.move_to(edit self, holder: Holder, is_alive: pure fn(Holder) -> Boo
     @former.retain((other, _) => is_alive(other))
     @swept_size = @former.size
   }
+
+  if @former_peak.needs_shrinking(@former.size) { @former.shrink_to_fit() }
 }
 
 // The claims are written in terms of this definition, which is never compiled.

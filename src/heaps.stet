@@ -3,15 +3,18 @@
 //
 // They do the job of Rings for members that come in any order, and take logarithmic time for it.
 
+import ./peaks { Peak }
 import ./rings { Place }
 
 data Entry { since: Int, member: u32 }
 
 pub type Heaps {
   heaps: List<List<Entry>> = [],
+  peaks: List<Peak> = [],  // One for each heap.
   positions: List<Size> = [],
   places: ProofOnly<SpecMap<u32, Place>> = proof_only(SpecMap<u32, Place>()),
 }
+  claim @peaks.size == @heaps.size
   claim every entries in @heaps { is_ordered(entries) }
   // Each entry has the position and the place that are recorded for its member.
   claim every heap in 0..@heaps.size {
@@ -63,9 +66,14 @@ pub fn Heaps.push(edit self, heap: u32, member: u32, since: Int) {
   claim moves_only(member, Place { ring: heap, since }, old self, self)
 
   @places = proof_only(@places.with_entry(member, Place { ring: heap, since }))
-  if heap >= @heaps.size { @heaps.grow_to(Int(heap) + 1, []) }
+  if heap >= @heaps.size {
+    @heaps.grow_to(Int(heap) + 1, [])
+    @peaks.grow_to(Int(heap) + 1, Peak.new())
+  }
+
   if member >= @positions.size { @positions.grow_to(Int(member) + 1, 0) }
   add(edit @heaps[heap], edit @positions, Entry { since, member })
+  @peaks[heap].raise_to(@heaps[heap].size)
 }
 
 pub fn Heaps.remove(edit self, heap: u32, member: u32) {
@@ -74,6 +82,7 @@ pub fn Heaps.remove(edit self, heap: u32, member: u32) {
 
   @places = proof_only(@places.without(member))
   take_out(edit @heaps[heap], edit @positions, member)
+  if @peaks[heap].needs_shrinking(@heaps[heap].size) { @heaps[heap].shrink_to_fit() }
 }
 
 fn add(edit entries: List<Entry>, edit positions: List<Size>, entry: Entry) {
@@ -105,7 +114,7 @@ fn take_out(edit entries: List<Entry>, edit positions: List<Size>, member: u32) 
   _ = entries.pop()
   if at < entries.size { settle(edit entries, edit positions, at) }
 
-  // Otherwise each heap would keep room for the most members that it has ever had.
+  // Each client has a heap, so even the room for a few entries adds up.
   if entries.is_empty() { entries = [] }
 }
 
