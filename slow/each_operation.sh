@@ -3,7 +3,7 @@
 # its ids. What a release has to prove, and what it may use to do so, depends on what the host calls.
 # Run it from the package's folder.
 set -eu
-. test/hosts/steps.sh
+. slow/steps.sh
 
 supervisor='kernel.add_supervisor()'
 client="kernel.add_client($supervisor, Filter.new())"

@@ -3,7 +3,7 @@
 set -eu
 
 mkdir -p tmp
-stet build test/memory/main.stet -o tmp/memory
+stet build bench/memory.stet -o tmp/memory
 
 status=0
 check() {

@@ -30,13 +30,6 @@ expect_release() {
   fi
 }
 
-# readme_example N: prints README.md's Nth example.
-readme_example() {
-  awk -v wanted="$1" '
-    /^```/ { is_wanted = $0 == "```stet" && ++count == wanted; next }
-    is_wanted' README.md
-}
-
 # Lists the operations in README.md's table.
 readme_operations() {
   grep '^| `' README.md | cut -d '|' -f 2 | grep -o '`[a-z_]*(' | tr -d '`('

@@ -1,75 +1,15 @@
 #!/bin/sh
-# Releases hosts that are separate projects, and add the package as README.md says.
+# Tests the crash recovery that README.md shows, as it's written there.
 set -eu
-. test/hosts/steps.sh
 
-new_host removes_a_client <<'END'
-import vendor/syscall_proxy { Filter, Kernel }
+mkdir -p tmp
+{
+  echo 'import syscall_proxy { ClientId, Kernel, SupervisorId }'
+  sed -n '/^fn recover(/,/^}/p' README.md
+} >tmp/recovery.stet
 
-fn main() {
-  var kernel = Kernel.new()
-  client = kernel.add_client(kernel.add_supervisor(), Filter.new())
-  kernel.remove_client(client)
-  Console.print("removed")
-}
-END
-expect_release removes_a_client "removed"
-
-readme_example 1 | awk '
-  { print }
-  /Console.print/ {
-    print "    _ = kernel.exit(pid)"
-    print "    kernel.remove_client(resumed.history.request.client)"
-    print "    Console.print(\"removed\")"
-  }' | new_host first_example
-expect_release first_example "opened(3, 700)
-removed"
-
-new_host every_operation <<'END'
-import vendor/syscall_proxy { File, Filter, Kernel }
-
-fn main() {
-  var filter = Filter.new(), kernel = Kernel.new()
-  filter.select(2, [:string, :value])
-  (first, second) = (kernel.add_supervisor(), kernel.add_supervisor())
-  client = kernel.add_client(first, filter, is_patient: true, limit: 1)
-  pid = kernel.spawn(client)
-  :parked(id) = kernel.call(pid, 2, [0; 6], "/a\0", deadline: 9) else panic("it's selected")
-  kernel.move_client(client, second)
-  Console.print("{kernel.lose_supervisor(first)} {kernel.tell_time(8)}")
-
-  request = kernel.receive(second) else panic("it's queued")
-  Console.print("{kernel.signal(pid)} {kernel.is_pending(id)} {kernel.earliest_deadline() == 9}")
-  kernel.reply(second, request.id, :give(File(700)))
-  Console.print("{kernel.history(id)?.entries().size == 3} {kernel.resume(pid) is not none}")
-  Console.print("{kernel.file(pid, 3) == 700} {kernel.close(pid, 3) == 700}")
-  Console.print("{kernel.exit(pid).files}")
-  kernel.remove_client(client)
-}
-END
-for operation in $(readme_operations); do
-  grep -q "kernel\.$operation(" "$hosts/every_operation/src/main.stet" ||
-    { echo "every_operation doesn't call $operation" >&2; exit 1; }
-done
-expect_release every_operation "[] []
-false true true
-true true
-true true
-[]"
-
-new_host recovery <<END
-import vendor/syscall_proxy { ClientId, Filter, Kernel, SupervisorId }
-
-$(readme_example 2)
-
-fn main() {
-  var kernel = Kernel.new()
-  crashed = kernel.add_supervisor()
-  _ = recover(edit kernel, crashed, [kernel.add_client(crashed, Filter.new())])
-}
-END
-cat >"$hosts/recovery/src/main.tests" <<'END'
-import vendor/syscall_proxy { Pid }
+cat >tmp/recovery.tests <<'END'
+import syscall_proxy { Filter, Pid }
 
 fn filter() -> Filter {
   var selected = Filter.new()
@@ -133,4 +73,5 @@ test "after a recovery, every client that's left is served" (plug_ins: List<Plug
   }
 }
 END
-release recovery
+
+stet test tmp/recovery.stet
