@@ -1,11 +1,5 @@
 # Notes
 
-## Open questions about the spec
-- Should a client that moves back to a supervisor start afresh there too? The ticket on moves says
-  that a client starts with nothing in hand. But a supervisor that it returns to may still have its
-  requests, and would then get more than the limit, which rule 9 forbids. Rule 9 is kept: those
-  requests count again, until that supervisor replies to them. Every other move starts afresh.
-
 ## Rules that must always hold
 1. The arguments that are acted on are exactly the bytes that the supervisor saw, whatever the caller
    does to its memory afterward.
@@ -23,7 +17,8 @@
    it has a request to receive and nobody placed earlier does. Nor does a timeout, or being full.
 9. A supervisor never has more of a client's requests in hand than its limit, whatever that client's
    processes do. A request is in hand from when it's received until that supervisor replies to it, and
-   the reply is accepted or too late.
+   the reply is accepted or too late. So after a move back, the requests that this supervisor still has
+   in hand count again. Every other move starts afresh.
 10. Telling the time leaves no request pending whose deadline has come, and times out no other.
     Nothing else times a call out.
 11. No signal interrupts a patient client's request once it's received.
