@@ -70,10 +70,10 @@ knows only of those that a reply installed. If your host opens any itself, as fo
 raise `first_descriptor` from 3 and number them below it.
 
 Address 0 is ordinary, unless you mark a string, buffer or record as *nullable*, as in
-`filter.select(utimensat, [:value, :nullable(:string), :nullable(:record(32)), :value])`. Such an argument
-is null if its register is 0. Nothing is copied for it, so it counts no bytes, and is never out of reach
-or too large, whatever its size. At any other address, it's copied as usual. A request's `arguments`
-tell them all apart:
+`filter.select(utimensat, [:value, :nullable(:string), :nullable(:record(32)), :value])`. Such an
+argument is null if its register is 0. Nothing is copied for it, so it counts no bytes, and is never out
+of reach or too large, whatever its size. At any other address, it's copied as usual. A request's
+`arguments` tell them all apart:
 
 | The argument at position `n` is | `value(n)` | `bytes(n)` | `is_null(n)` |
 |-|-|-|-|
@@ -255,6 +255,8 @@ These hold for any filters, limits and order of calls. The claims are in
   rules too, with clients that have different filters.
 - Other tests cover the default limits on bytes and on the first descriptor, and race callers,
   workers, signals, a clock, moves and crashes as tasks.
+- Scripts in test/ check a supervisor's memory, and run this page's `recover`. Those in slow/ release
+  separate projects that add the package, for all its operations together and for each alone.
 - A signature with more than six arguments, a position outside 0 to 5, an errno outside 1 to 4095, or a
   limit below 1 panics where it's made. For a number from outside, `Errno.of(number)` and
   `WorkLimit.of(number)` return none instead.
@@ -280,3 +282,8 @@ sweeps a table. Resizing takes about 20 ms for a client with a million requests 
 With a million deadlines pending, timing out one call and making it again takes about 1,000 ns. On a
 machine about half as fast, a move took 150 ns for each of a million queued requests, and moving a
 client with one took 45 ns, beside a million others.
+
+A supervisor's memory follows what it has now, since each of its tables shrinks once three quarters of
+its entries have gone. Moving 100,000 queued requests through 200 live supervisors peaks at 45 MB,
+against 42 MB through two. The kernel does keep room for the most processes, clients and supervisors
+that it has had at once, and a process for the most descriptors.
