@@ -7,7 +7,9 @@ side may die, and the caller may get a signal, at any stage. For slow calls, the
 [move to another supervisor](#crashes-and-upgrades).
 
 A `Kernel` is a plain value that never waits and does no input or output. Your program, the *host*,
-keeps the processes' memory, schedules them, and runs the calls that are let through.
+keeps the processes' memory, schedules them, and runs the calls that are let through. It has one
+kernel for all of its supervisors, and never goes back to a saved copy. A client is a plug-in with
+any number of processes, and no threads. A process makes one call at a time.
 
 ## Using it
 Add the package with `stet add path/to/this/folder vendor/syscall_proxy`.
@@ -109,7 +111,8 @@ supervisor doesn't drop those ids. Later moves may, and they don't pile up over 
 **A supervisor is done with a request once a reply is accepted or `too_late`, and mustn't send
 another.** The kernel forgets ended requests, so a repeat can't be told from a late reply. Both are
 `too_late`, though after a repeated `give` the caller may be using the file. After `no_free_descriptor`
-the supervisor isn't done, and has to reply again.
+the supervisor isn't done, and has to reply again. It learns of a signal or a timeout when its reply
+is rejected, so it has to be ready to undo its work.
 
 A rejection says only that *this* reply gave nothing. So close the file that it offered only if no
 accepted reply has given that file, to this caller or another, and you won't offer it again. A file
