@@ -7,6 +7,10 @@ internal spec fn Kernel.has_ended(self, id: RequestId) -> Bool {
   id.queued_at <= @now and @history(id) is none
 }
 
+spec fn Kernel.has_supervisor(self, id: SupervisorId) -> Bool {
+  find_supervisor(@supervisors, id) is not none
+}
+
 // A supervisor has been added, and is gone.
 internal spec fn Kernel.is_lost(self, supervisor: SupervisorId) -> Bool {
   @was_added(supervisor) and not @has_supervisor(supervisor)
