@@ -62,13 +62,23 @@ pub inline fn Queues.enter(edit self, queue: u32, member: u32, now: Int) {
   claim moves_only(member, old self, self)
 
   if member >= @tickets.size { @tickets.grow_to(Int(member) + 1, none) }
-  if edit @tickets[member] is some(ticket) {
-    ticket.spot = :heap
-    @heaps.push(queue, member, ticket.since)
+  if @tickets[member] is not none {
+    @come_back(queue, member)
   } else {
     @tickets[member] = Ticket { since: now, spot: :ring }
     @rings.push(queue, member, proof_only(now))
   }
+}
+
+// Puts a member that's away back in its place.
+pub inline fn Queues.come_back(edit self, queue: u32, member: u32) {
+  proved require @queue(member) is none and @place(member) is not none
+  claim @queue(member) == queue and @place(member) == (old self).place(member)
+  claim moves_only(member, old self, self)
+
+  edit ticket = @tickets[member] else panic("a member that comes back has a place")
+  ticket.spot = :heap
+  @heaps.push(queue, member, ticket.since)
 }
 
 // Takes a member out of its queue, and keeps its place.

@@ -106,12 +106,12 @@ pub fn Turns.pause(edit self, supervisor: u32, client: u32) {
 }
 
 // Lets a client be served again, from the place that it has.
-pub fn Turns.unpause(edit self, supervisor: u32, client: u32, now: Int) {
-  proved require @latest < now and @is_paused(client)
+pub fn Turns.unpause(edit self, supervisor: u32, client: u32) {
+  proved require @is_paused(client)
   claim not @is_paused(client) and pauses_only(client, old self, self)
   claim (@clients.queue(client) else supervisor) == supervisor
 
-  if @processes.first(client) is not none { @clients.enter(supervisor, client, now) }
+  if @processes.first(client) is not none { @clients.come_back(supervisor, client) }
   @paused[client] = false
 }
 

@@ -24,7 +24,7 @@ test "a paused client is passed over, and still gets and keeps its place" {
   for process in [10, 11] { turns.withdraw(0, 1, u32(process)) }
   turns.add(0, 1, 11, 6)
   turns.add(0, 1, 10, 7)
-  turns.unpause(0, 1, 8)
+  turns.unpause(0, 1)
   expect List.filled_by(4, at => turns.next(0, 8 + at)) == [10, 30, 11, none]
 }
 
