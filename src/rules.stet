@@ -288,34 +288,6 @@ spec fn is_due(processes: Slots<Process>, pid: Pid, time: Time) -> Bool {
     and deadline <= time
 }
 
-// These processes' calls have failed with this outcome, and every other process is as it was.
-spec fn has_failed(
-  pids: [Pid],
-  outcome: Outcome,
-  before: Slots<Process>,
-  after: Slots<Process>,
-  now: Tick,
-) -> Bool {
-  every slot: u32 {
-    if pids.has(Pid(slot)) {
-      before.get(slot) is some(was)
-        and after.get(slot) is some(process)
-        and is_failed(was, process, Decision { at: now, outcome })
-    } else {
-      identical(after.get(slot), before.get(slot))
-    }
-  }
-}
-
-// The process is as it was, except that its call has this decision.
-spec fn is_failed(before: Process, after: Process, decision: Decision) -> Bool {
-  before.call is some(earlier)
-    and after.call is some(later)
-    and later.decision == decision
-    and identical(later, History { ..earlier, decision: later.decision })
-    and identical(after, Process { ..before, call: after.call })
-}
-
 // These processes are under this supervisor, and nothing else about any process has changed.
 spec fn has_moved(
   slots: [u32],
