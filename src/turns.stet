@@ -1,6 +1,6 @@
 // Decides whose request each supervisor gets next. Clients take turns, and so do each client's
 // processes. Each keeps its place until it's served or forgotten, even with nothing queued.
-// A client can be paused. It's then passed over, but it still gets and keeps places.
+// A client that's marked as full is passed over, but it still gets and keeps places.
 //
 // Supervisors, clients and processes are all known here by small numbers that index lists.
 
@@ -9,14 +9,14 @@ import ./queues { Queues, moves_only }
 pub type Turns {
   pub readonly clients: Queues,    // A queue for each supervisor.
   pub readonly processes: Queues,  // A queue for each client.
-  paused: List<Bool> = [],
+  full: List<Bool> = [],
   pub readonly latest: ProofOnly<Int> = proof_only(0),
 }
-  // A client is in its supervisor's queue unless it's paused, or its own queue is empty.
+  // A client is in its supervisor's queue unless it's full, or its own queue is empty.
   claim every client: u32 {
-    (@clients.queue(client) is none) == (@is_paused(client) or @processes.first(client) is none)
+    (@clients.queue(client) is none) == (@is_full(client) or @processes.first(client) is none)
   }
-  // A client with a process queued has a place, even while it's paused.
+  // A client with a process queued has a place, even while it's full.
   claim every client: u32 {
     @processes.first(client) is none or @clients.place(client) is not none
   }
@@ -26,13 +26,13 @@ pub fn Turns.new() -> Turns {
   claim result.latest == 0 and every member: u32 {
     result.clients.place(member) is none
       and result.processes.place(member) is none
-      and not result.is_paused(member)
+      and not result.is_full(member)
   }
 
   Turns { clients: Queues.new(), processes: Queues.new() }
 }
 
-pub fn Turns.is_paused(self, client: u32) -> Bool { @paused.get(client) == true }
+pub fn Turns.is_full(self, client: u32) -> Bool { @full.get(client) == true }
 
 // Queues a process. It and its client each get the last place, unless they have one already.
 pub fn Turns.add(edit self, supervisor: u32, client: u32, process: u32, now: Int) {
@@ -43,10 +43,10 @@ pub fn Turns.add(edit self, supervisor: u32, client: u32, process: u32, now: Int
   claim @clients.place(client) == ((old @clients).place(client) else now)
   claim @processes.place(process) == ((old @processes).place(process) else now)
 
-  is_paused = @is_paused(client)
+  is_full = @is_full(client)
   if @processes.first(client) is none {
     @clients.enter(supervisor, client, now)
-    if is_paused { @clients.step_away(supervisor, client) }
+    if is_full { @clients.step_away(supervisor, client) }
   }
 
   @processes.enter(client, process, now)
@@ -60,9 +60,9 @@ pub fn Turns.withdraw(edit self, supervisor: u32, client: u32, process: u32) {
   claim @processes.queue(process) is none and (@clients.queue(client) else supervisor) == supervisor
   claim has_same_places(old self, self)
 
-  is_paused = @is_paused(client)
+  is_full = @is_full(client)
   @processes.step_away(client, process)
-  if @processes.first(client) is none and not is_paused { @clients.step_away(supervisor, client) }
+  if @processes.first(client) is none and not is_full { @clients.step_away(supervisor, client) }
 }
 
 // Takes out the process whose turn it is. It and its client give up their places, and the client
@@ -96,43 +96,43 @@ pub fn Turns.next(edit self, supervisor: u32, now: Int) -> u32? {
 }
 
 // Has `next` pass a client over from now on. Nobody loses a place.
-pub fn Turns.pause(edit self, supervisor: u32, client: u32) {
-  proved require not @is_paused(client) and (@clients.queue(client) else supervisor) == supervisor
-  claim @is_paused(client) and pauses_only(client, old self, self)
+pub fn Turns.mark_full(edit self, supervisor: u32, client: u32) {
+  proved require not @is_full(client) and (@clients.queue(client) else supervisor) == supervisor
+  claim @is_full(client) and changes_full_only(client, old self, self)
 
   if @processes.first(client) is not none { @clients.step_away(supervisor, client) }
-  if client >= @paused.size { @paused.grow_to(Int(client) + 1, false) }
-  @paused[client] = true
+  if client >= @full.size { @full.grow_to(Int(client) + 1, false) }
+  @full[client] = true
 }
 
 // Lets a client be served again, from the place that it has.
-pub fn Turns.unpause(edit self, supervisor: u32, client: u32) {
-  proved require @is_paused(client)
-  claim not @is_paused(client) and pauses_only(client, old self, self)
+pub fn Turns.clear_full(edit self, supervisor: u32, client: u32) {
+  proved require @is_full(client)
+  claim not @is_full(client) and changes_full_only(client, old self, self)
   claim (@clients.queue(client) else supervisor) == supervisor
 
   if @processes.first(client) is not none { @clients.come_back(supervisor, client) }
-  @paused[client] = false
+  @full[client] = false
 }
 
 // Has a client give up its place under one supervisor. It gets the last one under another if it has
-// a process queued, and is no longer paused. Its processes keep their places.
+// a process queued, and is no longer full. Its processes keep their places.
 pub fn Turns.move_client(edit self, from: u32, to: u32, client: u32, now: Int) {
   proved require @latest < now and (@clients.queue(client) else from) == from
   claim @latest == now and identical(@processes, old @processes)
-  claim moves_only(client, old @clients, @clients) and unpauses_only(client, old self, self)
+  claim moves_only(client, old @clients, @clients) and clears_full_only(client, old self, self)
   claim if @processes.first(client) is none {
     @clients.place(client) is none
   } else {
     @clients.place(client) == now and @clients.queue(client) == to
   }
 
-  is_paused = @is_paused(client)
+  is_full = @is_full(client)
   has_queued = @processes.first(client) is not none
-  if has_queued and not is_paused { @clients.step_away(from, client) }
+  if has_queued and not is_full { @clients.step_away(from, client) }
   @clients.forget(client)
   if has_queued { @clients.enter(to, client, now) }
-  if is_paused { @paused[client] = false }
+  if is_full { @full[client] = false }
   @latest = proof_only(now)
 }
 
@@ -141,7 +141,7 @@ pub fn Turns.forget_process(edit self, process: u32) {
   proved require @processes.queue(process) is none
   claim @processes.place(process) is none and moves_only(process, old @processes, @processes)
   claim @latest == old @latest and identical(@clients, old @clients)
-  claim has_same_pauses(old self, self)
+  claim has_same_full_clients(old self, self)
 
   @processes.forget(process)
 }
@@ -151,10 +151,10 @@ pub fn Turns.forget_client(edit self, client: u32) {
   proved require @processes.first(client) is none
   claim @clients.place(client) is none and moves_only(client, old @clients, @clients)
   claim @latest == old @latest and identical(@processes, old @processes)
-  claim unpauses_only(client, old self, self)
+  claim clears_full_only(client, old self, self)
 
   @clients.forget(client)
-  if @is_paused(client) { @paused[client] = false }
+  if @is_full(client) { @full[client] = false }
 }
 
 // The claims are written in terms of these definitions, which are never compiled.
@@ -166,36 +166,36 @@ pub spec fn has_same_places(before: Turns, after: Turns) -> Bool {
   }
 }
 
-pub spec fn has_same_pauses(before: Turns, after: Turns) -> Bool {
-  every client: u32 { after.is_paused(client) == before.is_paused(client) }
+pub spec fn has_same_full_clients(before: Turns, after: Turns) -> Bool {
+  every client: u32 { after.is_full(client) == before.is_full(client) }
 }
 
-// The client is in this supervisor's queue, unless it's paused.
+// The client is in this supervisor's queue, unless it's full.
 pub spec fn Turns.is_under(self, supervisor: u32, client: u32) -> Bool {
-  @is_paused(client) or @clients.queue(client) == supervisor
+  @is_full(client) or @clients.queue(client) == supervisor
 }
 
-// Nothing has changed but whether this client is passed over.
-spec fn pauses_only(client: u32, before: Turns, after: Turns) -> Bool {
+// Nothing has changed but whether this client is full.
+spec fn changes_full_only(client: u32, before: Turns, after: Turns) -> Bool {
   after.latest == before.latest
     and has_same_places(before, after)
     and identical(after.processes, before.processes)
     and moves_only(client, before.clients, after.clients)
     and every other: u32 {
-      other == client or after.is_paused(other) == before.is_paused(other)
+      other == client or after.is_full(other) == before.is_full(other)
     }
 }
 
-// This client isn't paused, and every other is as paused as it was.
-spec fn unpauses_only(client: u32, before: Turns, after: Turns) -> Bool {
+// This client isn't full, and every other is full exactly if it was.
+spec fn clears_full_only(client: u32, before: Turns, after: Turns) -> Bool {
   every other: u32 {
-    after.is_paused(other) == (other != client and before.is_paused(other))
+    after.is_full(other) == (other != client and before.is_full(other))
   }
 }
 
-// No other client or process has moved, and the same clients are paused.
+// No other client or process has moved, and the same clients are full.
 spec fn moves(client: u32, process: u32, before: Turns, after: Turns) -> Bool {
   moves_only(client, before.clients, after.clients)
     and moves_only(process, before.processes, after.processes)
-    and has_same_pauses(before, after)
+    and has_same_full_clients(before, after)
 }

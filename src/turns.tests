@@ -10,13 +10,13 @@ test "a client with many requests gets no more turns than one with few" {
   expect order == [10, 20, 30, 11, 31, 12, 13]
 }
 
-test "a paused client is passed over, and still gets and keeps its place" {
+test "a full client is passed over, and still gets and keeps its place" {
   var turns = Turns.new()
-  is_paused_first = each(false, true)
-  if is_paused_first { turns.pause(0, 1) }
+  is_full_first = each(false, true)
+  if is_full_first { turns.mark_full(0, 1) }
   turns.add(0, 1, 10, 1)
   turns.add(0, 1, 11, 2)
-  if not is_paused_first { turns.pause(0, 1) }
+  if not is_full_first { turns.mark_full(0, 1) }
   turns.add(0, 2, 20, 3)
   turns.add(0, 3, 30, 4)
   expect turns.next(0, 5) == 20
@@ -24,24 +24,24 @@ test "a paused client is passed over, and still gets and keeps its place" {
   for process in [10, 11] { turns.withdraw(0, 1, u32(process)) }
   turns.add(0, 1, 11, 6)
   turns.add(0, 1, 10, 7)
-  turns.unpause(0, 1)
+  turns.clear_full(0, 1)
   expect List.filled_by(4, at => turns.next(0, 8 + at)) == [10, 30, 11, none]
 }
 
-test "a client's number isn't paused once it's forgotten" {
+test "a client's number isn't full once it's forgotten" {
   var turns = Turns.new()
-  turns.pause(0, 1)
+  turns.mark_full(0, 1)
   turns.forget_client(1)
   turns.add(0, 1, 10, 1)
   expect turns.next(0, 2) == 10
 }
 
-test "a moved client goes last, and isn't paused, and its processes keep their order" {
+test "a moved client goes last, and isn't full, and its processes keep their order" {
   var turns = Turns.new()
   turns.add(0, 1, 11, 1)
   turns.add(0, 1, 10, 2)
   turns.add(1, 2, 20, 3)
-  if each(false, true) { turns.pause(0, 1) }
+  if each(false, true) { turns.mark_full(0, 1) }
   turns.move_client(0, 1, 1, 4)
   expect turns.next(0, 5) is none
   expect List.filled_by(4, at => turns.next(1, 5 + at)) == [20, 11, 10, none]

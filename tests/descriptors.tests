@@ -31,7 +31,7 @@ test "a rejected reply installs nothing" {
   expect world.kernel.file(world.pid, 3) is none
 }
 
-test "when the table is full, the request waits for another answer" {
+test "when the table is full, the request stays pending for another answer" {
   var world = World.new(Limits { first_descriptor: 10, descriptor_limit: 11 })
   expect open_file(edit world, 70) == :opened(10, 70)
   id = world.park(world.pid)

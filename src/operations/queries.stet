@@ -8,8 +8,8 @@ pub fn Kernel.history(self, id: RequestId) -> read History? {
   if call.request.id == id { call } else { none }
 }
 
-// Whether a request is still waiting for an answer. A supervisor can ask before it starts slow
-// work, but has to reply either way.
+// Whether a request has yet to get an outcome. A supervisor can ask before it starts slow work, but
+// has to reply either way.
 pub fn Kernel.is_pending(self, id: RequestId) -> Bool {
   @history(id) is some(call) and call.decision is none
 }

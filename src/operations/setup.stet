@@ -83,7 +83,7 @@ pub fn Kernel.move_client(edit self, client: ClientId, supervisor: SupervisorId)
   hands.move_to(supervisor, holder => find_supervisor(@supervisors, holder) is not none)
 
   // It's only full if it has come back to a supervisor that's still busy with its requests.
-  if hands.is_full() { @turns.pause(supervisor.slot, client.slot) }
+  if hands.is_full() { @turns.mark_full(supervisor.slot, client.slot) }
 }
 
 fn move_processes(

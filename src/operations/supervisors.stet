@@ -131,7 +131,7 @@ pub fn Kernel.lose_supervisor(edit self, supervisor: SupervisorId) -> List<Pid> 
   // Nobody else is woken, and nobody is woken twice.
   claim if succeeds {
     result.is_sorted() and result.all_distinct(pid => pid) and every pid in result {
-      is_waiting(old @processes, pid) and (old self).supervisor_of(pid) == supervisor
+      has_pending_call(old @processes, pid) and (old self).supervisor_of(pid) == supervisor
     }
   }
 
