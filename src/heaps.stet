@@ -63,7 +63,7 @@ pub fn Heaps.members(self, heap: u32) -> List<u32> {
 
 pub fn Heaps.push(edit self, heap: u32, member: u32, since: Int) {
   proved require @place(member) is none
-  claim moves_only(member, Place { ring: heap, since }, old self, self)
+  claim sets_only_place(member, Place { ring: heap, since }, old self, self)
 
   @places = proof_only(@places.with_entry(member, Place { ring: heap, since }))
   if heap >= @heaps.size {
@@ -78,7 +78,7 @@ pub fn Heaps.push(edit self, heap: u32, member: u32, since: Int) {
 
 pub fn Heaps.remove(edit self, heap: u32, member: u32) {
   proved require @place(member)?.ring == heap
-  claim moves_only(member, none, old self, self)
+  claim sets_only_place(member, none, old self, self)
 
   @places = proof_only(@places.without(member))
   take_out(edit @heaps[heap], edit @positions, member)
@@ -172,7 +172,7 @@ fn parent(at: Size) -> Size { (at - 1) / 2 }
 
 pub spec fn Heaps.place(self, member: u32) -> Place? { @places.get(member) }
 
-spec fn moves_only(member: u32, to: Place?, before: Heaps, after: Heaps) -> Bool {
+spec fn sets_only_place(member: u32, to: Place?, before: Heaps, after: Heaps) -> Bool {
   after.place(member) == to
     and every other: u32 { other == member or after.place(other) == before.place(other) }
 }

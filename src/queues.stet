@@ -59,7 +59,7 @@ pub fn Queues.members(self, queue: u32) -> List<u32> {
 pub inline fn Queues.enter(edit self, queue: u32, member: u32, now: Int) {
   proved require @queue(member) is none and @is_all_before(now)
   claim @queue(member) == queue and @place(member) == ((old self).place(member) else now)
-  claim moves_only(member, old self, self)
+  claim keeps_other_members(member, old self, self)
 
   if member >= @tickets.size { @tickets.grow_to(Int(member) + 1, none) }
   if @tickets[member] is not none {
@@ -74,7 +74,7 @@ pub inline fn Queues.enter(edit self, queue: u32, member: u32, now: Int) {
 pub inline fn Queues.come_back(edit self, queue: u32, member: u32) {
   proved require @queue(member) is none and @place(member) is not none
   claim @queue(member) == queue and @place(member) == (old self).place(member)
-  claim moves_only(member, old self, self)
+  claim keeps_other_members(member, old self, self)
 
   edit ticket = @tickets[member] else panic("a member that comes back has a place")
   ticket.spot = :heap
@@ -85,7 +85,7 @@ pub inline fn Queues.come_back(edit self, queue: u32, member: u32) {
 pub inline fn Queues.step_away(edit self, queue: u32, member: u32) {
   proved require @queue(member) == queue
   claim @queue(member) is none and @place(member) == (old self).place(member)
-  claim moves_only(member, old self, self)
+  claim keeps_other_members(member, old self, self)
 
   edit ticket = @tickets[member] else panic("a member of a queue has a place")
   if ticket.spot is :ring { @rings.remove(queue, member) } else { @heaps.remove(queue, member) }
@@ -96,7 +96,7 @@ pub inline fn Queues.step_away(edit self, queue: u32, member: u32) {
 pub fn Queues.forget(edit self, member: u32) {
   proved require @queue(member) is none
   claim @queue(member) is none and @place(member) is none
-  claim moves_only(member, old self, self)
+  claim keeps_other_members(member, old self, self)
 
   if member < @tickets.size { @tickets[member] = none }
 }
@@ -127,7 +127,8 @@ pub spec fn Queues.is_all_before(self, now: Int) -> Bool {
   }
 }
 
-pub spec fn moves_only(member: u32, before: Queues, after: Queues) -> Bool {
+// Every other member has the same place, and is in the same queue or still away.
+pub spec fn keeps_other_members(member: u32, before: Queues, after: Queues) -> Bool {
   every other: u32 {
     other == member
       or (after.place(other) == before.place(other) and after.queue(other) == before.queue(other))

@@ -84,7 +84,7 @@ pub fn Rings.members(self, ring: u32) -> List<u32> {
 
 pub fn Rings.push(edit self, ring: u32, member: u32, now: ProofOnly<Int>) {
   proved require @place(member) is none and @is_all_before(now)
-  claim moves_only(member, Place { ring, since: now }, old self, self)
+  claim sets_only_place(member, Place { ring, since: now }, old self, self)
 
   @places = proof_only(@places.with_entry(member, Place { ring, since: now }))
   if ring >= @firsts.size { @firsts.grow_to(Int(ring) + 1, none) }
@@ -106,7 +106,7 @@ pub fn Rings.push(edit self, ring: u32, member: u32, now: ProofOnly<Int>) {
 
 pub fn Rings.remove(edit self, ring: u32, member: u32) {
   proved require @place(member)?.ring == ring
-  claim moves_only(member, none, old self, self)
+  claim sets_only_place(member, none, old self, self)
 
   if ring >= @firsts.size or member >= @links.size { panic("only a member is removed") }
   @places = proof_only(@places.without(member))
@@ -136,7 +136,8 @@ pub spec fn Rings.is_all_before(self, now: Int) -> Bool {
   }
 }
 
-pub spec fn moves_only(member: u32, to: Place?, before: Rings, after: Rings) -> Bool {
+// The member has this place, and every other has the one that it had.
+pub spec fn sets_only_place(member: u32, to: Place?, before: Rings, after: Rings) -> Bool {
   after.place(member) == to
     and every other: u32 { other == member or after.place(other) == before.place(other) }
 }

@@ -4,7 +4,7 @@
 //
 // Supervisors, clients and processes are all known here by small numbers that index lists.
 
-import ./queues { Queues, moves_only }
+import ./queues { Queues, keeps_other_members }
 
 pub type Turns {
   pub readonly clients: Queues,    // A queue for each supervisor.
@@ -38,7 +38,7 @@ pub fn Turns.is_full(self, client: u32) -> Bool { @full.get(client) == true }
 pub fn Turns.add(edit self, supervisor: u32, client: u32, process: u32, now: Int) {
   proved require @latest < now and @processes.queue(process) is none
   proved require (@clients.queue(client) else supervisor) == supervisor
-  claim @latest == now and moves(client, process, old self, self)
+  claim @latest == now and keeps_others(client, process, old self, self)
   claim @is_under(supervisor, client) and @processes.queue(process) == client
   claim @clients.place(client) == ((old @clients).place(client) else now)
   claim @processes.place(process) == ((old @processes).place(process) else now)
@@ -56,7 +56,7 @@ pub fn Turns.add(edit self, supervisor: u32, client: u32, process: u32, now: Int
 // Takes a queued process out, wherever it is in the queue. Nobody loses a place.
 pub fn Turns.withdraw(edit self, supervisor: u32, client: u32, process: u32) {
   proved require @processes.queue(process) == client and @is_under(supervisor, client)
-  claim @latest == old @latest and moves(client, process, old self, self)
+  claim @latest == old @latest and keeps_others(client, process, old self, self)
   claim @processes.queue(process) is none and (@clients.queue(client) else supervisor) == supervisor
   claim has_same_places(old self, self)
 
@@ -73,7 +73,7 @@ pub fn Turns.next(edit self, supervisor: u32, now: Int) -> u32? {
     (old @clients).first(supervisor) is some(client)
       and (old @processes).first(client) == process
       and @latest == now
-      and moves(client, process, old self, self)
+      and keeps_others(client, process, old self, self)
       and @processes.place(process) is none
       and if @processes.first(client) is none {
         @clients.place(client) is none
@@ -120,7 +120,8 @@ pub fn Turns.clear_full(edit self, supervisor: u32, client: u32) {
 pub fn Turns.move_client(edit self, from: u32, to: u32, client: u32, now: Int) {
   proved require @latest < now and (@clients.queue(client) else from) == from
   claim @latest == now and identical(@processes, old @processes)
-  claim moves_only(client, old @clients, @clients) and clears_full_only(client, old self, self)
+  claim keeps_other_members(client, old @clients, @clients)
+    and clears_full_only(client, old self, self)
   claim if @processes.first(client) is none {
     @clients.place(client) is none
   } else {
@@ -139,7 +140,8 @@ pub fn Turns.move_client(edit self, from: u32, to: u32, client: u32, now: Int) {
 // Gives up the place of a process that isn't queued, so that its number can be reused.
 pub fn Turns.forget_process(edit self, process: u32) {
   proved require @processes.queue(process) is none
-  claim @processes.place(process) is none and moves_only(process, old @processes, @processes)
+  claim @processes.place(process) is none
+    and keeps_other_members(process, old @processes, @processes)
   claim @latest == old @latest and identical(@clients, old @clients)
   claim has_same_full_clients(old self, self)
 
@@ -149,7 +151,7 @@ pub fn Turns.forget_process(edit self, process: u32) {
 // Gives up the place of a client that has nothing queued, so that its number can be reused.
 pub fn Turns.forget_client(edit self, client: u32) {
   proved require @processes.first(client) is none
-  claim @clients.place(client) is none and moves_only(client, old @clients, @clients)
+  claim @clients.place(client) is none and keeps_other_members(client, old @clients, @clients)
   claim @latest == old @latest and identical(@processes, old @processes)
   claim clears_full_only(client, old self, self)
 
@@ -180,7 +182,7 @@ spec fn changes_full_only(client: u32, before: Turns, after: Turns) -> Bool {
   after.latest == before.latest
     and has_same_places(before, after)
     and identical(after.processes, before.processes)
-    and moves_only(client, before.clients, after.clients)
+    and keeps_other_members(client, before.clients, after.clients)
     and every other: u32 {
       other == client or after.is_full(other) == before.is_full(other)
     }
@@ -193,9 +195,9 @@ spec fn clears_full_only(client: u32, before: Turns, after: Turns) -> Bool {
   }
 }
 
-// No other client or process has moved, and the same clients are full.
-spec fn moves(client: u32, process: u32, before: Turns, after: Turns) -> Bool {
-  moves_only(client, before.clients, after.clients)
-    and moves_only(process, before.processes, after.processes)
+// Every other client and process has the same place and queue, and the same clients are full.
+spec fn keeps_others(client: u32, process: u32, before: Turns, after: Turns) -> Bool {
+  keeps_other_members(client, before.clients, after.clients)
+    and keeps_other_members(process, before.processes, after.processes)
     and has_same_full_clients(before, after)
 }
