@@ -1,96 +1,97 @@
 // Binary heaps, from which any member can be removed. They share their index of positions, as a
 // member is in at most one of them.
 //
-// They do the job of Rings for members that come in any order, and take logarithmic time for it.
+// Each member has a key, and the lowest comes first. The queues keep the members that come back in
+// heaps, with their places as keys, and the deadlines keep processes in one, with times as keys.
 
 import ./peaks { Peak }
-import ./rings { Place }
 
-data Entry { since: Int, member: u32 }
+// For the proofs, which heap a member is in and with what key.
+pub data Membership { heap: u32, key: Int }
+
+data Entry { key: Int, member: u32 }
 
 pub type Heaps {
   heaps: List<List<Entry>> = [],
   peaks: List<Peak> = [],  // One for each heap.
   positions: List<Size> = [],
-  places: ProofOnly<SpecMap<u32, Place>> = proof_only(SpecMap<u32, Place>()),
+  memberships: ProofOnly<SpecMap<u32, Membership>> = proof_only(SpecMap<u32, Membership>()),
 }
   claim @peaks.size == @heaps.size
   claim every entries in @heaps { is_ordered(entries) }
-  // Each entry has the position and the place that are recorded for its member.
+  // Each entry has the position, the heap and the key that are recorded for its member.
   claim every heap in 0..@heaps.size {
     every at in 0..@heaps[heap].size {
       @positions.get(@heaps[heap][at].member) == at
-        and @place(@heaps[heap][at].member) is some(place)
-        and place.ring == heap
-        and place.since == @heaps[heap][at].since
+        and @membership(@heaps[heap][at].member) is some(found)
+        and found.heap == heap
+        and found.key == @heaps[heap][at].key
     }
   }
-  // Each member with a place has an entry.
+  // Each member has an entry.
   claim every member: u32 {
-    if @place(member) is some(place) {
-      @heaps.get(place.ring) is some(entries)
-        and since_in(entries, @positions, member) == place.since
+    if @membership(member) is some(found) {
+      @heaps.get(found.heap) is some(entries) and key_in(entries, @positions, member) == found.key
     }
   }
 
 pub fn Heaps.new() -> Heaps {
-  claim every member: u32 { result.place(member) is none }
+  claim every member: u32 { result.membership(member) is none }
 
   Heaps {}
 }
 
-// Returns the member with the lowest `since`.
+// Returns the member with the lowest key.
 pub fn Heaps.first(self, heap: u32) -> u32? {
-  claim if result is some(first) { @place(first)?.ring == heap }
+  claim if result is some(first) { @membership(first)?.heap == heap }
   claim every member: u32 {
-    if @place(member) is some(place) and place.ring == heap {
-      result is some(first) and @place(first) is some(earliest) and earliest.since <= place.since
+    if @membership(member) is some(found) and found.heap == heap {
+      result is some(first) and @membership(first) is some(lowest) and lowest.key <= found.key
     }
   }
 
   entries = try @heaps.get(heap)
-  prove every at in 0..entries.size { entries[0].since <= entries[at].since }
+  prove every at in 0..entries.size { entries[0].key <= entries[at].key }
 
   entries.first()?.member
 }
 
 pub fn Heaps.members(self, heap: u32) -> List<u32> {
-  claim every member: u32 { result.has(member) == (@place(member)?.ring == heap) }
+  claim every member: u32 { result.has(member) == (@membership(member)?.heap == heap) }
 
   entries = @heaps.get(heap) else return []
   entries.map(entry => entry.member)
 }
 
-pub fn Heaps.push(edit self, heap: u32, member: u32, since: Int) {
-  proved require @place(member) is none
-  claim sets_only_place(member, Place { ring: heap, since }, old self, self)
+pub fn Heaps.push(edit self, heap: u32, member: u32, key: Int) {
+  proved require @membership(member) is none
+  claim sets_only_membership(member, Membership { heap, key }, old self, self)
 
-  @places = proof_only(@places.with_entry(member, Place { ring: heap, since }))
+  @memberships = proof_only(@memberships.with_entry(member, Membership { heap, key }))
   if heap >= @heaps.size {
     @heaps.grow_to(Int(heap) + 1, [])
     @peaks.grow_to(Int(heap) + 1, Peak.new())
   }
 
   if member >= @positions.size { @positions.grow_to(Int(member) + 1, 0) }
-  add(edit @heaps[heap], edit @positions, Entry { since, member })
+  add(edit @heaps[heap], edit @positions, Entry { key, member })
   @peaks[heap].raise_to(@heaps[heap].size)
 }
 
 pub fn Heaps.remove(edit self, heap: u32, member: u32) {
-  proved require @place(member)?.ring == heap
-  claim sets_only_place(member, none, old self, self)
+  proved require @membership(member)?.heap == heap
+  claim sets_only_membership(member, none, old self, self)
 
-  @places = proof_only(@places.without(member))
+  @memberships = proof_only(@memberships.without(member))
   take_out(edit @heaps[heap], edit @positions, member)
   if @peaks[heap].needs_shrinking(@heaps[heap].size) { @heaps[heap].shrink_to_fit() }
 }
 
 fn add(edit entries: List<Entry>, edit positions: List<Size>, entry: Entry) {
   proved require is_ordered(entries) and is_indexed(entries, positions)
-  proved require entry.member < positions.size
-    and since_in(entries, positions, entry.member) is none
+  proved require entry.member < positions.size and key_in(entries, positions, entry.member) is none
   claim is_ordered(entries) and is_indexed(entries, positions)
-  claim since_in(entries, positions, entry.member) == entry.since
+  claim key_in(entries, positions, entry.member) == entry.key
   claim every other: u32 {
     other == entry.member or keeps(other, old entries, old positions, entries, positions)
   }
@@ -102,9 +103,9 @@ fn add(edit entries: List<Entry>, edit positions: List<Size>, entry: Entry) {
 
 fn take_out(edit entries: List<Entry>, edit positions: List<Size>, member: u32) {
   proved require is_ordered(entries) and is_indexed(entries, positions)
-  proved require since_in(entries, positions, member) is not none
+  proved require key_in(entries, positions, member) is not none
   claim is_ordered(entries) and is_indexed(entries, positions)
-  claim since_in(entries, positions, member) is none
+  claim key_in(entries, positions, member) is none
   claim every other: u32 {
     other == member or keeps(other, old entries, old positions, entries, positions)
   }
@@ -128,7 +129,7 @@ fn settle(edit entries: List<Entry>, edit positions: List<Size>, start: Size) {
   }
 
   var at = start
-  while at > 0 and entries[at].since < entries[parent(at)].since {
+  while at > 0 and entries[at].key < entries[parent(at)].key {
     invariant is_ordered_around(entries, at)
 
     decreases at
@@ -139,7 +140,7 @@ fn settle(edit entries: List<Entry>, edit positions: List<Size>, start: Size) {
 
   while 2 * at + 1 < entries.size {
     invariant is_ordered_around(entries, at)
-    invariant at == 0 or entries[parent(at)].since <= entries[at].since
+    invariant at == 0 or entries[parent(at)].key <= entries[at].key
     invariant every member: u32 {
       keeps(member, old entries, old positions, entries, positions)
     }
@@ -147,8 +148,8 @@ fn settle(edit entries: List<Entry>, edit positions: List<Size>, start: Size) {
     decreases entries.size - at
 
     var child = 2 * at + 1
-    if child + 1 < entries.size and entries[child + 1].since < entries[child].since { child += 1 }
-    if entries[at].since <= entries[child].since { return }
+    if child + 1 < entries.size and entries[child + 1].key < entries[child].key { child += 1 }
+    if entries[at].key <= entries[child].key { return }
     exchange(edit entries, edit positions, at, child)
     at = child
   }
@@ -170,24 +171,25 @@ fn parent(at: Size) -> Size { (at - 1) / 2 }
 
 // The claims are written in terms of these definitions, which are never compiled.
 
-pub spec fn Heaps.place(self, member: u32) -> Place? { @places.get(member) }
+pub spec fn Heaps.membership(self, member: u32) -> Membership? { @memberships.get(member) }
 
-spec fn sets_only_place(member: u32, to: Place?, before: Heaps, after: Heaps) -> Bool {
-  after.place(member) == to
-    and every other: u32 { other == member or after.place(other) == before.place(other) }
+spec fn sets_only_membership(member: u32, to: Membership?, before: Heaps, after: Heaps) -> Bool {
+  after.membership(member) == to and every other: u32 {
+    other == member or after.membership(other) == before.membership(other)
+  }
 }
 
 spec fn is_ordered(entries: [Entry]) -> Bool {
-  every at in 1..entries.size { entries[(at - 1) / 2].since <= entries[at].since }
+  every at in 1..entries.size { entries[(at - 1) / 2].key <= entries[at].key }
 }
 
-// The heap would be in order if the entry at `gap` had the right `since`.
+// The heap would be in order if the entry at `gap` had the right key.
 spec fn is_ordered_around(entries: [Entry], gap: Int) -> Bool {
   every at in 1..entries.size {
     if (at - 1) / 2 == gap {
-      gap == 0 or entries[(gap - 1) / 2].since <= entries[at].since
+      gap == 0 or entries[(gap - 1) / 2].key <= entries[at].key
     } else {
-      at == gap or entries[(at - 1) / 2].since <= entries[at].since
+      at == gap or entries[(at - 1) / 2].key <= entries[at].key
     }
   }
 }
@@ -196,9 +198,9 @@ spec fn is_indexed(entries: [Entry], positions: [Size]) -> Bool {
   every at in 0..entries.size { positions.get(entries[at].member) == at }
 }
 
-spec fn since_in(entries: [Entry], positions: [Size], member: u32) -> Int? {
+spec fn key_in(entries: [Entry], positions: [Size], member: u32) -> Int? {
   entry = try entries.get(try positions.get(member))
-  if entry.member == member { entry.since } else { none }
+  if entry.member == member { entry.key } else { none }
 }
 
 // A member of this heap is still in it, and any other has the position that it had.
@@ -209,7 +211,7 @@ spec fn keeps(
   new_entries: [Entry],
   new_positions: [Size],
 ) -> Bool {
-  since_in(new_entries, new_positions, member) == since_in(entries, positions, member)
-    and (since_in(entries, positions, member) is not none
+  key_in(new_entries, new_positions, member) == key_in(entries, positions, member)
+    and (key_in(entries, positions, member) is not none
       or new_positions.get(member) == positions.get(member))
 }

@@ -15,7 +15,7 @@ pub type Queues { tickets: List<Ticket?> = [], rings: Rings, heaps: Heaps }
   // A member's ticket says where it is.
   claim every member: u32 {
     @rings.place(member)?.since == @since_in(:ring, member)
-      and @heaps.place(member)?.since == @since_in(:heap, member)
+      and @heaps.membership(member)?.key == @since_in(:heap, member)
   }
   // Whoever is in a queue has a place.
   claim every member: u32 { @queue(member) is none or @place(member) is not none }
@@ -114,7 +114,7 @@ pub spec fn Queues.place(self, member: u32) -> Int? { (try @tickets.get(member))
 
 // The queue that a member is in, or none if it's away or has no place.
 pub spec fn Queues.queue(self, member: u32) -> u32? {
-  @rings.place(member)?.ring else @heaps.place(member)?.ring
+  @rings.place(member)?.ring else @heaps.membership(member)?.heap
 }
 
 pub spec fn Queues.is_ahead(self, member: u32, other: u32) -> Bool {
