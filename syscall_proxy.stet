@@ -27,7 +27,7 @@ import ./src/arguments
 import ./src/deadlines as timing { Deadlines }
 import ./src/descriptors
 import ./src/hands as work { Hands }
-import ./src/peaks { Peak }
+import ./src/shrinking { Shrinking }
 import ./src/slots { Slots, out_of_slots }
 import ./src/turns { Turns, has_same_full_clients, has_same_places }
 

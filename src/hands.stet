@@ -1,43 +1,43 @@
 // The requests that each supervisor has in hand for one client, up to that client's limit.
 
-import ./peaks { Peak }
+import ./shrinking { Shrinking }
 
 // How many of a client's requests its supervisor may have in hand at once.
 pub type WorkLimit = Int where it >= 1
 
 pub type Hand<Id: Key + Copy + Owned> {
   pub readonly limit: WorkLimit,
-  pub readonly ids: Set<Id> = Set(),
-  peak: Peak = Peak.new(),
+  pub readonly ids: Shrinking<Set<Id>> = Shrinking.new(Set()),
 }
-  claim @ids.size <= @limit
+  claim @ids.items.size <= @limit
 
 pub fn Hand.new(limit: WorkLimit) -> Hand<Id> {
-  claim result.limit == limit and result.ids.is_empty()
+  claim result.limit == limit and result.is_empty()
 
   Hand { limit }
 }
 
-pub fn Hand.is_full(self) -> Bool { @ids.size == @limit }
+pub fn Hand.has(self, id: Id) -> Bool { @ids.items.has(id) }
+
+pub fn Hand.is_empty(self) -> Bool { @ids.items.is_empty() }
+
+pub fn Hand.is_full(self) -> Bool { @ids.items.size == @limit }
 
 pub fn Hand.add(edit self, id: Id) {
   proved require not @is_full()
   claim @limit == old @limit
-  claim every other: Id { @ids.has(other) == (other == id or (old @ids).has(other)) }
+  claim every other: Id { @has(other) == (other == id or (old self).has(other)) }
 
-  @ids.add(id)
-  @peak.raise_to(@ids.size)
+  @ids.change(ids => { ids.add(id) })
 }
 
-// Returns whether the request was in hand.
-pub fn Hand.remove(edit self, id: Id) -> Bool {
-  claim result == (old @ids).has(id) and @limit == old @limit
-  claim if result { not @is_full() } else { identical(self, old self) }
-  claim every other: Id { @ids.has(other) == (other != id and (old @ids).has(other)) }
+// Frees a request, if it's in hand.
+pub fn Hand.remove(edit self, id: Id) {
+  claim @limit == old @limit
+  claim if (old self).has(id) { not @is_full() } else { identical(self, old self) }
+  claim every other: Id { @has(other) == (other != id and (old self).has(other)) }
 
-  if not @ids.swap_remove(id) { return false }
-  if @peak.needs_shrinking(@ids.size) { @ids.shrink_to_fit() }
-  true
+  @ids.change(ids => { ids.swap_remove(id) })
 }
 
 // A client's hands: one for the supervisor that it has now, and one for each that it has left with
@@ -45,15 +45,14 @@ pub fn Hand.remove(edit self, id: Id) -> Bool {
 pub type Hands<Holder: Key + Copy + Owned, Id: Key + Copy + Owned> {
   pub readonly holder: Holder,
   pub readonly present: Hand<Id>,
-  former: Map<Holder, Hand<Id>> = Map(),
-  former_peak: Peak = Peak.new(),
+  former: Shrinking<Map<Holder, Hand<Id>>> = Shrinking.new(Map()),
 
   // The size of `former` after it was last swept.
   swept_size: Size = 0,
 }
-  claim not @former.has(@holder)
+  claim not @former.items.has(@holder)
   claim every holder: Holder {
-    if @former.get(holder) is some(hand) { hand.limit == @present.limit }
+    if @former.items.get(holder) is some(hand) { hand.limit == @present.limit }
   }
 
 pub fn Hands.new(holder: Holder, limit: WorkLimit) -> Hands<Holder, Id> {
@@ -93,12 +92,13 @@ pub fn Hands.remove(edit self, holder: Holder, id: Id) {
   }
 
   if holder == @holder {
-    _ = @present.remove(id)
-  } else if @former.get(holder) is some(found) and found.ids.has(id) {
-    edit hand = @former[holder]
-    _ = hand.remove(id)
-    if hand.ids.is_empty() { @former.swap_remove(holder) }
-    if @former_peak.needs_shrinking(@former.size) { @former.shrink_to_fit() }
+    @present.remove(id)
+  } else if @former.items.get(holder) is some(found) and found.has(id) {
+    @former.change(former => {
+      edit hand = former[holder]
+      hand.remove(id)
+      if hand.is_empty() { former.swap_remove(holder) }
+    })
   }
 }
 
@@ -112,27 +112,27 @@ pub fn Hands.move_to(edit self, holder: Holder, is_alive: pure fn(Holder) -> Boo
     }
   }
 
-  next = @former.swap_remove(holder) else Hand<Id>.new(@present.limit)
-  left = replace(edit @present, next)
-  if not left.ids.is_empty() { @former[@holder] = left }
-  @former_peak.raise_to(@former.size)
+  @former.change(former => {
+    next = former.swap_remove(holder) else Hand<Id>.new(@present.limit)
+    left = replace(edit @present, next)
+    if not left.is_empty() { former[@holder] = left }
+  })
+
   @holder = holder
 
   // Otherwise each crash would leave a hand behind for good. Waiting until their number has doubled
   // keeps a move's average time constant.
-  if @former.size > 2 * @swept_size {
-    @former.retain((other, _) => is_alive(other))
-    @swept_size = @former.size
+  if @former.items.size > 2 * @swept_size {
+    @former.change(former => former.retain((other, _) => is_alive(other)))
+    @swept_size = @former.items.size
   }
-
-  if @former_peak.needs_shrinking(@former.size) { @former.shrink_to_fit() }
 }
 
 // The claims are written in terms of this definition, which is never compiled.
 pub spec fn Hands.has(self, holder: Holder, id: Id) -> Bool {
   if holder == @holder {
-    @present.ids.has(id)
+    @present.has(id)
   } else {
-    @former.get(holder) is some(hand) and hand.ids.has(id)
+    @former.items.get(holder) is some(hand) and hand.has(id)
   }
 }

@@ -6,9 +6,14 @@ test "a hand is full at its limit, and each request is freed once" {
     hand.add(id)
   }
 
-  expect not hand.remove(limit) and hand.is_full()
+  hand.remove(limit)
+  expect hand.is_full()
   for id in 0..limit {
-    expect hand.remove(id) and not hand.remove(id) and not hand.is_full()
+    expect hand.has(id)
+    for _ in 0..2 {
+      hand.remove(id)
+      expect not hand.has(id) and hand.ids.items.size == limit - id - 1 and not hand.is_full()
+    }
   }
 }
 
@@ -21,18 +26,18 @@ test "a new holder has nothing in hand, and a former one has what it hasn't free
   var hands = Hands<Int, Int>.new(1, 2)
   for id in [10, 11] { hands.add(id) }
   hands.move_to(2, _ => true)
-  expect hands.present.ids.is_empty()
+  expect hands.present.is_empty()
 
   hands.add(20)
   hands.remove(1, 10)
   hands.remove(1, 20)
   hands.remove(2, 11)
-  expect hands.present.ids.keys() == [20]
+  expect hands.present.ids.items.keys() == [20]
   hands.move_to(1, _ => true)
-  expect hands.present.ids.keys() == [11]
+  expect hands.present.ids.items.keys() == [11]
 
   hands.remove(2, 20)
-  expect hands.former.is_empty()
+  expect hands.former.items.is_empty()
 }
 
 test "the hands of lost holders don't pile up, and a live one's is kept" {
@@ -40,9 +45,9 @@ test "the hands of lost holders don't pile up, and a live one's is kept" {
   for next in 1..100 {
     hands.add(next)
     hands.move_to(next, holder => holder == 0 or holder == next)
-    expect hands.former.size <= 2
+    expect hands.former.items.size <= 2
   }
 
   hands.move_to(0, _ => true)
-  expect hands.present.ids.keys() == [1]
+  expect hands.present.ids.items.keys() == [1]
 }

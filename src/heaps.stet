@@ -4,7 +4,7 @@
 // Each member has a key, and the lowest comes first. The queues keep the members that come back in
 // heaps, with their places as keys, and the deadlines keep processes in one, with times as keys.
 
-import ./peaks { Peak }
+import ./shrinking { Shrinking }
 
 // For the proofs, which heap a member is in and with what key.
 pub data Membership { heap: u32, key: Int }
@@ -12,26 +12,25 @@ pub data Membership { heap: u32, key: Int }
 data Entry { key: Int, member: u32 }
 
 pub type Heaps {
-  heaps: List<List<Entry>> = [],
-  peaks: List<Peak> = [],  // One for each heap.
+  heaps: List<Shrinking<List<Entry>>> = [],
   positions: List<Size> = [],
   memberships: ProofOnly<SpecMap<u32, Membership>> = proof_only(SpecMap<u32, Membership>()),
 }
-  claim @peaks.size == @heaps.size
-  claim every entries in @heaps { is_ordered(entries) }
+  claim every entries in @heaps { is_ordered(entries.items) }
   // Each entry has the position, the heap and the key that are recorded for its member.
   claim every heap in 0..@heaps.size {
-    every at in 0..@heaps[heap].size {
-      @positions.get(@heaps[heap][at].member) == at
-        and @membership(@heaps[heap][at].member) is some(found)
+    every at in 0..@heaps[heap].items.size {
+      @positions.get(@heaps[heap].items[at].member) == at
+        and @membership(@heaps[heap].items[at].member) is some(found)
         and found.heap == heap
-        and found.key == @heaps[heap][at].key
+        and found.key == @heaps[heap].items[at].key
     }
   }
   // Each member has an entry.
   claim every member: u32 {
     if @membership(member) is some(found) {
-      @heaps.get(found.heap) is some(entries) and key_in(entries, @positions, member) == found.key
+      @heaps.get(found.heap)?.items is some(entries)
+        and key_in(entries, @positions, member) == found.key
     }
   }
 
@@ -50,7 +49,7 @@ pub fn Heaps.first(self, heap: u32) -> u32? {
     }
   }
 
-  entries = try @heaps.get(heap)
+  entries = try @heaps.get(heap)?.items
   prove every at in 0..entries.size { entries[0].key <= entries[at].key }
 
   entries.first()?.member
@@ -59,7 +58,7 @@ pub fn Heaps.first(self, heap: u32) -> u32? {
 pub fn Heaps.members(self, heap: u32) -> List<u32> {
   claim every member: u32 { result.has(member) == (@membership(member)?.heap == heap) }
 
-  entries = @heaps.get(heap) else return []
+  entries = @heaps.get(heap)?.items else return []
   entries.map(entry => entry.member)
 }
 
@@ -68,14 +67,9 @@ pub fn Heaps.push(edit self, heap: u32, member: u32, key: Int) {
   claim sets_only_membership(member, Membership { heap, key }, old self, self)
 
   @memberships = proof_only(@memberships.with_entry(member, Membership { heap, key }))
-  if heap >= @heaps.size {
-    @heaps.grow_to(Int(heap) + 1, [])
-    @peaks.grow_to(Int(heap) + 1, Peak.new())
-  }
-
+  if heap >= @heaps.size { @heaps.grow_to(Int(heap) + 1, Shrinking.new([])) }
   if member >= @positions.size { @positions.grow_to(Int(member) + 1, 0) }
-  add(edit @heaps[heap], edit @positions, Entry { key, member })
-  @peaks[heap].raise_to(@heaps[heap].size)
+  @heaps[heap].change(entries => add(edit entries, edit @positions, Entry { key, member }))
 }
 
 pub fn Heaps.remove(edit self, heap: u32, member: u32) {
@@ -83,8 +77,7 @@ pub fn Heaps.remove(edit self, heap: u32, member: u32) {
   claim sets_only_membership(member, none, old self, self)
 
   @memberships = proof_only(@memberships.without(member))
-  take_out(edit @heaps[heap], edit @positions, member)
-  if @peaks[heap].needs_shrinking(@heaps[heap].size) { @heaps[heap].shrink_to_fit() }
+  @heaps[heap].change(entries => take_out(edit entries, edit @positions, member))
 }
 
 fn add(edit entries: List<Entry>, edit positions: List<Size>, entry: Entry) {
@@ -114,9 +107,6 @@ fn take_out(edit entries: List<Entry>, edit positions: List<Size>, member: u32) 
   exchange(edit entries, edit positions, at, entries.size - 1)
   _ = entries.pop()
   if at < entries.size { settle(edit entries, edit positions, at) }
-
-  // Each client has a heap, so even the room for a few entries adds up.
-  if entries.is_empty() { entries = [] }
 }
 
 // Moves the one entry that may be out of order up or down, to where it belongs.

@@ -315,12 +315,12 @@ spec fn lists_agree(processes: Slots<Process>, supervisors: Slots<Supervisor>) -
   (every slot: u32 {
     if processes.get(slot) is some(process)
         and find_supervisor(supervisors, process.supervisor) is some(found) {
-      found.processes.has(Pid(slot))
+      found.processes.items.has(Pid(slot))
     }
   })
     and every slot: u32 {
       if supervisors.get(slot) is some(found) {
-        every pid in found.processes {
+        every pid in found.processes.items {
           processes.get(u32(pid)) is some(process)
             and process.supervisor.slot == slot
             and process.supervisor.added_at == found.added_at
@@ -573,5 +573,5 @@ internal proof fn counts_agree(
   require every id: RequestId { ids.has(id) == kernel.is_in_hand(supervisor, client, id) }
   claim ids.size <= limit and kernel.is_full(client) == (ids.size == limit)
 
-  if kernel.client(client)?.hands is some(hands) { prove ids == hands.present.ids }
+  if kernel.client(client)?.hands is some(hands) { prove ids == hands.present.ids.items }
 }

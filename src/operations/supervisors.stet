@@ -142,7 +142,7 @@ pub fn Kernel.lose_supervisor(edit self, supervisor: SupervisorId) -> List<Pid> 
   @now = one_more(@now)
   decision = Decision { at: @now, outcome: :supervisor_lost }
   var woken =
-    abort_calls_of(edit @processes, edit @turns, edit @deadlines, lost.processes, decision)
+    abort_calls_of(edit @processes, edit @turns, edit @deadlines, lost.processes.items, decision)
   woken.sort()
   woken
 }
