@@ -73,13 +73,11 @@ test "a request is answered once, by the supervisor that received it" {
 
 test "a repeated answer doesn't reach the process's next call" {
   var world = World.new()
-  first = world.park(world.pid)
-  expect world.receive() == first
+  first = world.park_and_receive(world.pid)
   world.kernel.reply(world.supervisor, first, :proceed)
   _ = world.kernel.resume(world.pid)
 
-  second = world.park(world.pid)
-  expect world.receive() == second
+  second = world.park_and_receive(world.pid)
   expect world.kernel.reply(world.supervisor, first, :proceed) fails :too_late
   expect world.kernel.is_pending(second) and not world.kernel.is_pending(first)
 }
@@ -87,7 +85,7 @@ test "a repeated answer doesn't reach the process's next call" {
 test "a client can't get ahead by starting more processes" {
   var world = World.new()
   busy = List.filled_by(3, _ => world.park(world.kernel.spawn(world.client)))
-  quiet = world.park(world.kernel.spawn(world.kernel.add_client(world.supervisor, filter())))
+  quiet = world.park(world.add_plug_in(1)[0])
   expect List.filled_by(5, _ => world.receive()) == [busy[0], quiet, busy[1], busy[2], none]
 }
 

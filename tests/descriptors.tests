@@ -1,23 +1,15 @@
-import syscall_proxy { Descriptor, File, Limits, Outcome }
+import syscall_proxy { Descriptor, Limits }
 import ./world { World }
-
-// Takes a call of open all the way through.
-fn open_file(edit world: World, file: File) -> Outcome? {
-  id = world.park(world.pid)
-  expect world.receive() == id
-  world.kernel.reply(world.supervisor, id, :give(file))
-  world.kernel.resume(world.pid)?.outcome
-}
 
 test "a reply installs the lowest free descriptor, in the caller alone" {
   var world = World.new()
   sibling = world.kernel.spawn(world.client)
-  expect open_file(edit world, 70) == :opened(3, 70)
-  expect open_file(edit world, 71) == :opened(4, 71)
+  expect world.open_file(world.pid, 70) == :opened(3, 70)
+  expect world.open_file(world.pid, 71) == :opened(4, 71)
   expect world.kernel.file(world.pid, 3) == 70 and world.kernel.file(sibling, 3) is none
 
   expect world.kernel.close(world.pid, 3) == 70 and world.kernel.close(world.pid, 3) is none
-  expect open_file(edit world, 72) == :opened(3, 72)
+  expect world.open_file(world.pid, 72) == :opened(3, 72)
   expect world.kernel.file(world.pid, 4) == 71
 }
 
@@ -33,9 +25,8 @@ test "a rejected reply installs nothing" {
 
 test "when the table is full, the request stays pending for another answer" {
   var world = World.new(Limits { first_descriptor: 10, descriptor_limit: 11 })
-  expect open_file(edit world, 70) == :opened(10, 70)
-  id = world.park(world.pid)
-  expect world.receive() == id
+  expect world.open_file(world.pid, 70) == :opened(10, 70)
+  id = world.park_and_receive(world.pid)
   expect world.kernel.reply(world.supervisor, id, :give(71)) fails :no_free_descriptor
   expect world.kernel.is_pending(id) and world.kernel.file(world.pid, 11) is none
 
@@ -45,8 +36,7 @@ test "when the table is full, the request stays pending for another answer" {
 
 test "a new descriptor can't be closed before its caller has heard of it" {
   var world = World.new()
-  id = world.park(world.pid)
-  expect world.receive() == id
+  id = world.park_and_receive(world.pid)
   world.kernel.reply(world.supervisor, id, :give(70))
   expect world.kernel.close(world.pid, Descriptor(3)) fails :parked
 }
@@ -54,7 +44,7 @@ test "a new descriptor can't be closed before its caller has heard of it" {
 test "a repeated reply is too late, though the caller has the file, and it changes nothing" {
   var world = World.new()
   a = world.add_plug_in(3, limit: 1)
-  ids = a.map(pid => world.park(pid))
+  ids = world.park_all(a)
   expect world.receive() == ids[0]
   world.kernel.reply(world.supervisor, ids[0], :give(700))
   expect world.receive() == ids[1]

@@ -13,24 +13,21 @@ test "a process that exits while it's queued is never heard of" {
 test "a late answer doesn't reach the process that reuses the number" {
   var world = World.new()
   answer = each(Answer.refuse(1), Answer.give(70), Answer.proceed)
-  late = world.park(world.pid)
-  expect world.receive() == late
+  late = world.park_and_receive(world.pid)
   history = world.kernel.exit(world.pid).history else panic("it was parked")
   expect events(history) == [:queued, :received, :exited]
   expect world.kernel.reply(world.supervisor, late, answer) fails :too_late
 
   expect world.kernel.spawn(world.client) == world.pid
   expect world.kernel.reply(world.supervisor, late, answer) fails :too_late
-  id = world.park(world.pid)
-  expect world.receive() == id
+  id = world.park_and_receive(world.pid)
   expect world.kernel.reply(world.supervisor, late, answer) fails :too_late
   expect world.kernel.is_pending(id) and world.kernel.file(world.pid, 3) is none
 }
 
 test "an exit hands back a file that the process never heard of, and its heir doesn't get it" {
   var world = World.new()
-  id = world.park(world.pid)
-  expect world.receive() == id
+  id = world.park_and_receive(world.pid)
   world.kernel.reply(world.supervisor, id, :give(70))
 
   exited = world.kernel.exit(world.pid)

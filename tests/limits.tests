@@ -6,7 +6,7 @@ import ./world { World, filter }
 test "a full client is passed over, and keeps its place" {
   var world = World.new()
   (a, b, c) = (world.add_plug_in(4, limit: 2), world.add_plug_in(3), world.add_plug_in(1))
-  ids = (a + b).map(pid => world.park(pid))
+  ids = world.park_all(a + b)
   expect world.receive_pids(6) == [a[0], b[0], a[1], b[1], b[2], none]
   _ = world.park(c[0])
   world.kernel.reply(world.supervisor, ids[0], :proceed)
@@ -16,10 +16,9 @@ test "a full client is passed over, and keeps its place" {
 test "after an exit, only its own supervisor's first reply frees a request" {
   var world = World.new()
   a = world.add_plug_in(3, limit: 1)
-  id = world.park(a[0])
-  expect world.receive() == id
+  id = world.park_and_receive(a[0])
   _ = world.kernel.exit(a[0])
-  for pid in a[1..] { _ = world.park(pid) }
+  world.park_all(a[1..])
   expect world.receive() is none
 
   other = world.kernel.add_supervisor()
@@ -33,7 +32,7 @@ test "after an exit, only its own supervisor's first reply frees a request" {
 
 test "a reply that finds no free descriptor frees nothing" {
   var world = World.new(Limits { first_descriptor: 3, descriptor_limit: 3 })
-  ids = world.add_plug_in(2, limit: 1).map(pid => world.park(pid))
+  ids = world.park_all(world.add_plug_in(2, limit: 1))
   expect world.receive() == ids[0]
   expect world.kernel.reply(world.supervisor, ids[0], :give(700)) fails :no_free_descriptor
   expect world.receive() is none
@@ -44,8 +43,7 @@ test "a reply that finds no free descriptor frees nothing" {
 test "a signal or a timeout frees nothing, so a restart waits for the late reply" {
   var world = World.new()
   a1 = world.add_plug_in(1, limit: 1)[0]
-  first = world.park(a1, deadline: 10)
-  expect world.receive() == first
+  first = world.park_and_receive(a1, deadline: 10)
   expect if each(true, false) {
     world.kernel.signal(a1)
   } else {
@@ -65,12 +63,11 @@ test "a signal or a timeout frees nothing, so a restart waits for the late reply
 test "a reply to a removed client's request frees nothing for the client that follows it" {
   var world = World.new()
   removed = world.kernel.add_client(world.supervisor, filter(), limit: 1)
-  stale = world.park(world.kernel.spawn(removed))
-  expect world.receive() == stale
+  stale = world.park_and_receive(world.kernel.spawn(removed))
   _ = world.kernel.exit(stale.pid)
   world.kernel.remove_client(removed)
 
-  ids = world.add_plug_in(2, limit: 1).map(pid => world.park(pid))
+  ids = world.park_all(world.add_plug_in(2, limit: 1))
   expect world.receive() == ids[0] and ids[0].pid == stale.pid
   expect world.kernel.reply(world.supervisor, stale, :proceed) fails :too_late
   expect world.receive() is none

@@ -5,8 +5,7 @@ import ./world { World, events }
 test "signals don't interrupt a patient client's request once it's received" {
   var world = World.new()
   a1 = world.add_plug_in(1, is_patient: true)[0]
-  id = world.park(a1)
-  expect world.receive() == id
+  id = world.park_and_receive(a1)
   for _ in 0..3 { expect not world.kernel.signal(a1) }
   expect world.kernel.resume(a1) is none
 
@@ -19,9 +18,8 @@ test "signals don't interrupt a patient client's request once it's received" {
 test "a patient client's request is still withdrawn by a signal, and failed with its supervisor" {
   var world = World.new()
   (a1, b1) = (world.add_plug_in(1, is_patient: true)[0], world.add_plug_in(1)[0])
-  for pid in [a1, b1] { _ = world.park(pid) }
-  expect world.kernel.signal(a1)
-  expect world.kernel.resume(a1)?.outcome == :interrupted
+  world.park_all([a1, b1])
+  world.interrupt(a1)
   _ = world.park(a1)
   expect world.receive_pids(2) == [a1, b1]
   expect not world.kernel.signal(a1)
@@ -33,8 +31,7 @@ test "a patient client's request is still withdrawn by a signal, and failed with
 test "an exit ends a patient client's request after it's received" {
   var world = World.new()
   a1 = world.add_plug_in(1, is_patient: true)[0]
-  id = world.park(a1)
-  expect world.receive() == id
+  id = world.park_and_receive(a1)
   expect world.kernel.exit(a1).history.map(ended => events(ended)) == [:queued, :received, :exited]
   expect world.kernel.reply(world.supervisor, id, :proceed) fails :too_late
 }
@@ -44,8 +41,7 @@ test "a plug-in whose timer fires during each open gets every answer if it's pat
   is_patient = each(false, true)
   a1 = world.add_plug_in(1, is_patient)[0]
   for _ in 0..1000 {
-    id = world.park(a1)
-    expect world.receive() == id
+    id = world.park_and_receive(a1)
     _ = world.kernel.signal(a1)
     world.kernel.reply(world.supervisor, id, :proceed) catch :too_late {}
     if world.kernel.resume(a1)?.outcome == :continued { answers += 1 }

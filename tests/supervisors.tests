@@ -19,7 +19,7 @@ test "losing a supervisor fails its pending calls, and leaves every other call a
     == [:queued, :decided(:supervisor_lost), :resumed]
 
   expect world.kernel.resume(answered.pid)?.outcome == :opened(3, 70)
-  expect world.kernel.receive(other)?.id == unrelated
+  expect world.receive(by: other) == unrelated
 }
 
 test "without its supervisor, a client's selected calls fail and its others still run" {

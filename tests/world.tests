@@ -1,7 +1,8 @@
 // A kernel with one supervisor, one client and one process, for the other tests to start from.
 
 import syscall_proxy {
-  ClientId, Event, Filter, History, Kernel, Limits, Pid, RequestId, SupervisorId, Time, WorkLimit,
+  ClientId, Event, File, Filter, History, Kernel, Limits, Outcome, Pid, RequestId, SupervisorId,
+  Time, WorkLimit,
 }
 
 pub const open = 2
@@ -29,15 +30,44 @@ pub fn World.park(edit self, pid: Pid, path: Str = "/a", deadline: Time? = none)
   id
 }
 
-// Has the supervisor receive its next request.
-pub fn World.receive(edit self) -> RequestId? { @kernel.receive(@supervisor)?.id }
+// Parks each process in turn.
+pub fn World.park_all(edit self, pids: [Pid], deadline: Time? = none) -> ignorable List<RequestId> {
+  pids.map(pid => @park(pid, deadline: deadline))
+}
 
-// Has the supervisor receive several times, and lists whose requests it got.
-pub fn World.receive_pids(edit self, count: Int) -> List<Pid?> { @receives(@supervisor, count) }
+// Signals a process whose call is pending, and resumes it.
+pub fn World.interrupt(edit self, pid: Pid) {
+  expect @kernel.signal(pid)
+  expect @kernel.resume(pid)?.outcome == :interrupted
+}
 
-// The same, for any supervisor.
-pub fn World.receives(edit self, supervisor: SupervisorId, count: Int) -> List<Pid?> {
-  List.filled_by(count, _ => @kernel.receive(supervisor)?.id.pid)
+// Has a supervisor receive its next request. By default, that's the world's own supervisor.
+pub fn World.receive(edit self, by: SupervisorId? = none) -> RequestId? {
+  @kernel.receive(by else @supervisor)?.id
+}
+
+// Receives several times, and lists whose requests were received.
+pub fn World.receive_pids(edit self, count: Int, by: SupervisorId? = none) -> List<Pid?> {
+  List.filled_by(count, _ => @receive(by)?.pid)
+}
+
+// Parks a process, and expects its request to be the next that the supervisor receives.
+pub fn World.park_and_receive(
+  edit self,
+  pid: Pid,
+  path: Str = "/a",
+  deadline: Time? = none,
+) -> RequestId {
+  id = @park(pid, path, deadline)
+  expect @receive() == id
+  id
+}
+
+// Takes a call all the way through, and has the supervisor give a file.
+pub fn World.open_file(edit self, pid: Pid, file: File) -> Outcome? {
+  id = @park_and_receive(pid)
+  @kernel.reply(@supervisor, id, :give(file))
+  @kernel.resume(pid)?.outcome
 }
 
 // Adds a client, and starts some processes of it.
