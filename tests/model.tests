@@ -54,6 +54,7 @@ type Step =
   | close(Pick, Pick)
   | receive(Pick)
   | reply(Pick, Answer)
+  | reply_to_oldest_in_hand
   | stray_reply(Pick)
   | tell_time(Pick)
 
@@ -125,6 +126,8 @@ fn Run.step(edit self, step: Step) {
     :close(number, descriptor) => @close(Pid(number), Descriptor(descriptor % 4))
     :receive(pick) => @receive(picked(@supervisors.size, pick) else return)
     :reply(pick, answer) => @reply(picked(@calls.size, pick) else return, answer)
+    :reply_to_oldest_in_hand =>
+      @reply(@calls.find_where(call => call.is_in_hand) else return, :proceed)
     :stray_reply(pick) => @stray_reply(picked(@calls.size, pick) else return)
     :tell_time(pick) => @tell_time(times[pick])
   }
@@ -526,42 +529,52 @@ test "it agrees over long runs, in which a request ends in every way that it can
   expect stories.size == 2 + (3 + 6) * 2
 }
 
+// Starts a client for each of `terms`, all under the newest supervisor, and eight processes among
+// them. It then takes 150 rounds of the steps that `next_round` chooses.
+fn run_crowded(
+  supervisor_count: Int,
+  selection: Selection,
+  terms: [Terms],
+  next_round: fn() -> List<Step>,
+) {
+  var run = Run {}
+  for _ in 0..supervisor_count { run.step(:add_supervisor) }
+  for client_terms in terms { run.step(:add_client(0, selection, client_terms)) }
+  for pick in 0..8 { run.step(:spawn(pick)) }
+  for _ in 0..150 {
+    for step in next_round() { run.step(step) }
+  }
+}
+
 // These runs keep one supervisor's turns crowded, and withdraw more requests than they serve.
 test "it agrees on whose turn it is, through any signals and exits" (seed: u64) {
   selection: Selection = [(0, :string), (1, :bare)]
-  add_client = Step.add_client(0, selection, Terms {})
-  var rng = random.new(seed), run = Run {}
-  run.step(:add_supervisor)
-  for _ in 0..4 { run.step(add_client) }
-  for pick in 0..8 { run.step(:spawn(pick)) }
-  for _ in 0..150 {
+  newcomer = Step.add_client(0, selection, Terms {})
+  var rng = random.new(seed)
+  run_crowded(1, selection, List.filled(4, Terms {}), () => {
     pick = Pick(rng.below(8))
     call = Step.call(pick, NumberPick(rng.below(3)), u8(rng.below(5)), none)
-    steps: List<Step> = match rng.below(20) {
+    match rng.below(20) {
       0..=7 => [:signal(pick), :resume(pick), call]
       8..=10 => [:signal(pick), :resume(pick)]
       11..=12 => [:exit(pick), :spawn(Pick(rng.below(4))), call]
-      13 => [:exit(pick), :remove_client(Pick(rng.below(4))), add_client, :spawn(0)]
+      13 => [:exit(pick), :remove_client(Pick(rng.below(4))), newcomer, :spawn(0)]
       14..=15 => [call]
       else => [:receive(0)]
     }
-
-    for step in steps { run.step(step) }
-  }
+  })
 }
 
 // These runs keep clients at their limits, and reply to requests of any age.
 test "it agrees on whose turn it is, with patience, deadlines and limits" (seed: u64) {
   selection: Selection = [(0, :bare)]
-  var rng = random.new(seed), run = Run {}
-  for _ in 0..2 { run.step(:add_supervisor) }
-  for _ in 0..4 { run.step(:add_client(0, selection, random_terms(edit rng))) }
-  for pick in 0..8 { run.step(:spawn(pick)) }
-  for _ in 0..150 {
+  var rng = random.new(seed)
+  terms = List.filled_by(4, _ => random_terms(edit rng))
+  run_crowded(2, selection, terms, () => {
     pick = Pick(rng.below(8))
     call = Step.call(pick, 0, 0, random_deadline(edit rng))
     newcomer = Step.add_client(0, selection, random_terms(edit rng))
-    steps: List<Step> = match rng.below(20) {
+    match rng.below(20) {
       0..=3 => [:resume(pick), call]
       4..=6 => [:signal(pick), :resume(pick), call]
       7 => [:tell_time(pick)]
@@ -569,29 +582,21 @@ test "it agrees on whose turn it is, with patience, deadlines and limits" (seed:
       9 => [:exit(pick), :remove_client(Pick(rng.below(4))), newcomer, :spawn(0)]
       10 => [:stray_reply(pick)]
       11..=12 => [:reply(pick, :give(7))]
-      13..=14 => {
-        if run.calls.find_where(held => held.is_in_hand) is some(at) { run.reply(at, :proceed) }
-        [:receive(0)]
-      }
+      13..=14 => [:reply_to_oldest_in_hand, :receive(0)]
       else => [:receive(0)]
     }
-
-    for step in steps { run.step(step) }
-  }
+  })
 }
 
 // These runs move busy clients back and forth among three supervisors, which are sometimes
 // replaced.
 test "it agrees on who has each request, through any moves and crashes" (seed: u64) {
-  selection: Selection = [(0, :bare)]
-  var rng = random.new(seed), run = Run {}
-  for _ in 0..3 { run.step(:add_supervisor) }
-  for _ in 0..3 { run.step(:add_client(0, selection, random_terms(edit rng))) }
-  for pick in 0..8 { run.step(:spawn(pick)) }
-  for _ in 0..150 {
+  var rng = random.new(seed)
+  terms = List.filled_by(3, _ => random_terms(edit rng))
+  run_crowded(3, [(0, :bare)], terms, () => {
     (pick, client, supervisor) = (Pick(rng.below(8)), Pick(rng.below(3)), Pick(rng.below(3)))
     call = Step.call(pick, 0, 0, random_deadline(edit rng))
-    steps: List<Step> = match rng.below(40) {
+    match rng.below(40) {
       0..=8 => [:resume(pick), call]
       9..=12 => [:signal(pick), :resume(pick), call]
       13 => [:tell_time(pick)]
@@ -599,16 +604,11 @@ test "it agrees on who has each request, through any moves and crashes" (seed: u
       16 => [:lose_supervisor(supervisor), :add_supervisor]
       17..=18 => [:stray_reply(pick)]
       19..=20 => [:reply(pick, :give(7))]
-      21..=23 => {
-        if run.calls.find_where(held => held.is_in_hand) is some(at) { run.reply(at, :proceed) }
-        [:receive(supervisor)]
-      }
+      21..=23 => [:reply_to_oldest_in_hand, :receive(supervisor)]
       24..=30 => [:move_client(client, supervisor)]
       else => [:receive(supervisor)]
     }
-
-    for step in steps { run.step(step) }
-  }
+  })
 }
 
 fn label(event: Event) -> Text {
