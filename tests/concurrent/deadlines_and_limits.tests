@@ -3,7 +3,7 @@
 import sim
 import syscall_proxy { Outcome, Pid, RequestId, Time }
 import tasks
-import ./world { World }
+import ../world { World }
 
 const limit = 2
 

@@ -3,7 +3,7 @@
 import sim
 import syscall_proxy { ClientId, File, Pid, RequestId, Resumed, SupervisorId }
 import tasks
-import ./world { World, filter }
+import ../world { World, filter }
 
 const limit = 2
 
