@@ -272,7 +272,7 @@ those that it times out. Descriptors take logarithmic time, an exit visits the p
 and a move visits its client's queued requests. Losing a supervisor visits its own processes, and those
 that were moved away and haven't called since. These are averages, since a step sometimes resizes or
 sweeps a table. Resizing takes about 20 ms for a client with a million requests in hand.
-[test/load.stet](test/load.stet) measured these on one core:
+[bench/load.stet](bench/load.stet) measured these on one core:
 
 | Call, receive, reply and resume | Time |
 |-|-:|

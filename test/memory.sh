@@ -3,7 +3,7 @@
 set -eu
 
 mkdir -p tmp
-stet build bench/memory.stet -o tmp/memory
+stet build tests/memory/main.stet -o tmp/memory
 
 status=0
 check() {
