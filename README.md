@@ -258,7 +258,7 @@ These hold for any filters, limits and order of calls. The claims are in
   rules too, with clients that have different filters.
 - Other tests cover the default limits on bytes and on the first descriptor, and race callers,
   workers, signals, a clock, moves and crashes as tasks.
-- Scripts in test/ check a supervisor's memory, and run this page's `recover`. Those in slow/ release
+- Scripts in test/ check a supervisor's memory, and a test runs this page's `recover`. Those in slow/ release
   separate projects that add the package, for all its operations together and for each alone.
 - A signature with more than six arguments, a position outside 0 to 5, an errno outside 1 to 4095, or a
   limit below 1 panics where it's made. For a number from outside, `Errno.of(number)` and
