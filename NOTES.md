@@ -40,7 +40,6 @@
 - A restarted call is a new request, with its own id, copy and history.
 - A call that's refused before it's parked makes no request, and so has no history. Rejected answers
   and signals that interrupt nothing aren't in a history either.
-- Once a client's supervisor is lost, its selected calls fail with `no_supervisor` until it's moved,
-  even if their arguments are bad too.
+- A call whose supervisor is lost fails with `no_supervisor`, even if its arguments are bad too.
 - Process numbers start at 0, and the one that was freed last is reused first.
 - A new process has no descriptors, and a parked process can't close one.

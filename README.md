@@ -1,18 +1,26 @@
 # syscall_proxy
-A simulated kernel facility, in the manner of Linux's seccomp user notification. It parks a process
-that makes a selected system call, copies the arguments once, and queues them for a supervisor. The
-supervisor refuses the call, answers with a new descriptor, or lets it continue on the copy. Either
-side may die, and the caller may get a signal, at any stage. For slow calls, there are
-[patience, deadlines and limits](#slow-calls). After a crash, or for an upgrade, a plug-in can
-[move to another supervisor](#crashes-and-upgrades).
+This package lets a program run plug-ins that it doesn't trust, and have trusted code approve their
+risky system calls, such as opening a file. It suspends the caller, copies the call's arguments, and
+asks for a decision on that copy, so a plug-in can't swap its path once it has been checked. It's a
+simulation, in the manner of Linux's seccomp user notification, and makes no real system calls.
 
-A `Kernel` is a plain value that never waits and does no input or output. Your program, the *host*,
-keeps the processes' memory, schedules them, and runs the calls that are let through. It has one
-kernel for all of its supervisors, and never goes back to a saved copy. A client is a plug-in with
-any number of processes, and no threads. A process makes one call at a time.
+- The **host** is your program. It keeps the plug-ins' memory, schedules them, and runs the calls that
+  are let through. It owns one `Kernel`, which is a plain value that never waits and does no input or
+  output, and it tells that kernel everything that happens.
+- A **client** is one plug-in. It has any number of processes, and no threads, so a process makes one
+  call at a time. The client's *filter* selects the calls that need approval.
+- A **supervisor** is the trusted code that decides. A selected call *parks* its process and becomes a
+  *request*, which the supervisor receives. It can refuse the call, answer with an open file, or let the
+  call continue. There may be many supervisors, and each client has one.
 
-## Using it
-Add the package with `stet add path/to/this/folder vendor/syscall_proxy`.
+## A first host
+In an empty folder, create a program and add this package to it. Adding it can take a minute.
+
+```sh
+stet new . tool empty
+stet add path/to/syscall_proxy vendor/syscall_proxy
+```
+Replace src/main.stet with this. A plug-in asks to open a font, and its supervisor answers with a file.
 
 ```stet
 import vendor/syscall_proxy { File, Filter, Kernel }
@@ -44,38 +52,86 @@ fn main() {
   }
 }
 ```
-[demo/main.stet](demo/main.stet) goes on to a swapped path, a reused process number, a signal, a
-lost supervisor and a move. Build it with `stet build demo/main.stet -o tmp/demo`.
+Run it.
 
-| Call | What it does |
+```sh
+stet run
+```
+It prints this, which says that the plug-in now has descriptor 3 for the file that the host calls 700.
+
+```text
+opened(3, 700)
+```
+[demo/main.stet](demo/main.stet) goes on to a swapped path, a reused process number, a signal, a lost
+supervisor and a move. Run it in this package's folder with `stet run demo/main.stet`.
+
+## What's proved
+Stet's prover has checked these for any filters, limits and order of calls.
+
+- A request holds exactly the values and bytes that the filter picks out of the caller's registers and
+  memory. It never changes, so the caller resumes with what the supervisor saw.
+- A late answer never reaches another call, even if a new process has the old one's number. A request
+  that has ended never comes back, and an outcome never changes.
+- Only an accepted reply gives a process a descriptor, and the caller's outcome names it.
+- Losing a supervisor fails all of its calls that have no outcome yet, and changes no other request.
+  No call is left parked for a lost supervisor to answer.
+- Clients take turns. While one has a request queued and isn't at its limit, its supervisor serves no
+  other client twice.
+- An operation on one process or request changes no other process's call or descriptors.
+- An operation fails with a `HostError` only when that error is true, and then changes nothing.
+- No operation that changes a kernel panics, unless the clock or a count passes 2^56, or there are 2^32
+  processes, clients or supervisors at once. No index is out of range anywhere.
+
+What the kernel does under [The operations](#the-operations) and [The rules](#the-rules) is proved too,
+apart from what the next section lists. The proofs say nothing of your host, so read
+[Where the proofs stop](#where-the-proofs-stop).
+
+## What's only tested
+- Slow models check which process number is reused, and which error wins when arguments are both out of
+  reach and too large. They check the proved rules too, over generated and long random runs.
+- Other tests cover the default limits, how many ticks a step takes, and this page's two examples. Some
+  race callers, workers, signals, a clock, moves and crashes as concurrent tasks.
+- Speed and memory are only measured. That a host can be released is tested for all the operations
+  together, and for each alone.
+- Some mistakes are only caught as the host runs. A signature with more than six arguments, a position
+  outside 0 to 5, an errno outside 1 to 4095, or a limit below 1 panics where it's made. For a number
+  from outside, `Errno.of(number)` and `WorkLimit.of(number)` return none instead.
+
+## The operations
+These are the methods of a `Kernel`. [syscall_proxy.stet](syscall_proxy.stet) has their types.
+
+| Operation | What it does |
 |-|-|
-| `add_supervisor()` | Adds a supervisor. There may be many. |
-| `add_client(supervisor, filter)`, `remove_client(client)` | A client is one plug-in. Its processes share one place in the supervisor's turns. |
+| `add_supervisor()` | Adds a supervisor. |
+| `add_client(supervisor, filter)`, `remove_client(client)` | Add a client, or remove one whose processes have all exited. |
 | `move_client(client, supervisor)` | Sends a client's queued requests and later calls to another supervisor. |
 | `spawn(client)` | Starts a process, and returns its number. |
-| `call(pid, number, registers, memory)` | Returns `parked`, `not_selected` (run it as usual), or one of two failures for the caller: `bad_arguments` and `no_supervisor`. |
-| `receive(supervisor)` | Returns the request whose turn it is, if any is queued. |
-| `reply(supervisor, id, answer)` | Answers with `refuse(errno)`, `give(file)` or `proceed`. If it fails, nothing has changed, except that a late one frees a request that's in hand. [Don't repeat one](#replies-and-files). |
-| `resume(pid)` | Returns the outcome and the history, or none if the caller has to go on waiting. After `continued`, run the call on `history.request.arguments`. |
-| `signal(pid)` | Interrupts a call that has no outcome yet. To restart it, call again. |
+| `call(pid, number, registers, memory)` | Makes a system call, and parks the process if the filter selects it. |
+| `receive(supervisor)` | Returns the request whose turn it is, if there is one. |
+| `reply(supervisor, id, answer)` | Answers with `refuse(errno)`, `give(file)` or `proceed`. |
+| `resume(pid)` | Returns the outcome and the history, or none if there's no outcome yet. After `continued`, run the call on `history.request.arguments`. |
+| `signal(pid)` | Interrupts a call. To restart it, resume the process and call again. |
 | `exit(pid)` | Ends a process, and returns its open files and the history of any call that it was in. |
-| `lose_supervisor(supervisor)` | Fails its pending calls, and returns the processes to resume. |
+| `lose_supervisor(supervisor)` | Reports that a supervisor has gone, and returns the processes to resume. |
 | `file(pid, descriptor)`, `close(pid, descriptor)` | Look up or close a descriptor that a reply installed. |
-| `tell_time(time)` | Times out the pending requests whose deadlines have come, and returns the processes to resume. |
-| `earliest_deadline()` | Returns the earliest deadline of any pending request, if there is one. |
+| `tell_time(time)` | Times out the calls whose deadlines have come, and returns the processes to resume. |
+| `earliest_deadline()` | Returns the earliest deadline of any request that has no outcome yet. |
 | `history(id)`, `is_pending(id)` | Look at a request that hasn't ended. |
+
+## The rules
+### Calls and their arguments
+A client keeps the filter that it was given. A call is `not_selected` exactly when it isn't in that
+filter, and the host then runs it as usual. Any other is `parked`, unless it fails with `no_supervisor`
+because the client's supervisor is lost, or with `bad_arguments` because an argument is out of reach or
+too many bytes would be copied. `Limits` sets the most bytes in a request, which is 8,192 by default.
 
 A filter gives each of a call's arguments, up to six, a kind: `value`, `string`, `record(size)`, or
 `buffer(position)`, whose size is in another register. An address is a position in `memory`.
-`Limits` sets the most bytes in a request, 8,192 by default, and the range of descriptors. The kernel
-knows only of those that a reply installed. If your host opens any itself, as for a continued `open`,
-raise `first_descriptor` from 3 and number them below it.
 
 Address 0 is ordinary, unless you mark a string, buffer or record as *nullable*, as in
 `filter.select(utimensat, [:value, :nullable(:string), :nullable(:record(32)), :value])`. Such an
-argument is null if its register is 0. Nothing is copied for it, so it counts no bytes, and is never out
-of reach or too large, whatever its size. At any other address, it's copied as usual. A request's
-`arguments` tell them all apart:
+argument is null exactly when its register is 0. It then counts no bytes, and is never out of reach or
+too large, whatever its size. A request's `arguments` tell them all apart:
 
 | The argument at position `n` is | `value(n)` | `bytes(n)` | `is_null(n)` |
 |-|-|-|-|
@@ -84,61 +140,92 @@ of reach or too large, whatever its size. At any other address, it's copied as u
 | null | none | none | true |
 | left out by the filter | none | none | false |
 
+### Stages
+A request is *queued* until its supervisor receives it, and *pending* until it has an outcome. It's
+received at most once, and only by the supervisor that its client has at that moment. It ends when its
+caller resumes or exits. Apart from a reply, only these four things can cut it short:
+
 | If the request is | A signal | The caller's exit | Losing the supervisor | Telling a time at or after its deadline |
 |-|-|-|-|-|
-| queued | withdraws it, as `interrupted` | withdraws it | fails it | withdraws it, as `timed_out` |
+| queued | withdraws it, as `interrupted` | withdraws it | fails it, as `supervisor_lost` | withdraws it, as `timed_out` |
 | received | interrupts it, and the answer is `too_late`, unless its client is patient | ends it, and the answer is `too_late` | fails it | times it out, and the answer is `too_late` |
 | answered | changes nothing | hands any new file back to the host | changes nothing | changes nothing |
 
-Clients have places in their supervisor's turns, and processes in their client's queue.
-- When a process parks, it and its client each get the last place, unless they have one.
-- `receive` serves the earliest-placed client that has a request queued and isn't full, and within it
-  the earliest-placed process that has one. Those that are passed over keep their places.
+`lose_supervisor` and `tell_time` return just the processes whose calls they failed, once each and
+lowest first.
+
+### Replies and files
+Only the supervisor that received a request can answer it, and only while it's pending. Such a reply is
+always accepted, except that a `give` fails with `no_free_descriptor` if the caller has none. The caller
+gets the outcome that the reply asked for, and a refusal's errno is always from 1 to 4095. A rejected
+reply changes nothing, except that a late one frees a request that's [in hand](#limits).
+
+**A supervisor is done with a request once a reply is accepted or `too_late`, and mustn't send
+another.** The kernel forgets ended requests, so a repeat can't be told from a late reply. Both are
+`too_late`, though after a repeated `give` the caller may be using the file. After `no_free_descriptor`
+the supervisor isn't done, and has to reply again. It learns of a signal or a timeout when its reply is
+rejected, so it has to be ready to undo its work.
+
+A rejection says only that *this* reply gave nothing. So close the file that it offered only if no
+accepted reply has given that file, to this caller or another, and you won't offer it again. A file that
+was given comes back to the host from `close`, or from `exit` in the order of the descriptors, once for
+each descriptor. If you give one file several times, count them, and keep it open until the last has
+come back.
+
+A `give` installs the lowest free descriptor in the range that `Limits` sets, and it's still open when
+the caller resumes. The kernel knows only of those that a reply installed. If your host opens any itself,
+as for a continued `open`, raise `first_descriptor` from 3 and number them below it.
+
+### Turns
+Clients have places in their supervisor's turns, and processes have places in their client's queue.
+- When a process parks, it and its client each get the last place, unless they have one. A new process
+  or client never inherits a place.
+- `receive` serves the earliest-placed client that has a request queued and isn't [full](#limits), and
+  within it the earliest-placed process that has one. Those that are passed over keep their places.
 - A process gives up its place only when its request is received, or it exits. So after a signal or a
   timeout withdraws a queued request, the next call that it parks stands where that one stood, whatever
   it is.
 - A client gives up its place only when it's served, moved or removed. Once served or moved, it goes to
   the back of its supervisor's turns if it has a request queued, and otherwise has no place.
-- A new process or client never inherits a place.
 
+### Histories
 A history lists `queued`, `received`, `decided(outcome)`, and `resumed` or `exited`, as far as they
-happened, each with a tick of the kernel's clock. `resume` or `exit` hands it over once, and the
-kernel then forgets it, so memory doesn't grow with the number of calls. Only the id of a request
-that's in hand under a limit is kept longer, until it's freed or its client is removed. Losing the
-supervisor doesn't drop those ids. Later moves may, and they don't pile up over many crashes.
+happened, oldest first. Each has the tick of the kernel's clock at which it happened, and never changes.
+`resume` or `exit` hands the whole history over once, and the kernel then forgets it.
 
-## Replies and files
-**A supervisor is done with a request once a reply is accepted or `too_late`, and mustn't send
-another.** The kernel forgets ended requests, so a repeat can't be told from a late reply. Both are
-`too_late`, though after a repeated `give` the caller may be using the file. After `no_free_descriptor`
-the supervisor isn't done, and has to reply again. It learns of a signal or a timeout when its reply
-is rejected, so it has to be ready to undo its work.
+### Patience
+After `add_client(supervisor, filter, is_patient: true)`, a signal doesn't interrupt a request of that
+client once it's received. `signal` returns false and records nothing, so the host has to keep the
+signal, and deliver it after the caller resumes.
 
-A rejection says only that *this* reply gave nothing. So close the file that it offered only if no
-accepted reply has given that file, to this caller or another, and you won't offer it again. A file
-that was given comes back to the host from `close` or `exit`, once for each descriptor. If you give one
-file several times, count them, and keep it open until the last has come back.
-
-## Slow calls
-Each of these is optional.
-
-**Patience.** After `add_client(supervisor, filter, is_patient: true)`, a signal doesn't interrupt a
-request of that client once it's received. `signal` returns false and records nothing, so the host has
-to keep the signal, and deliver it after the caller resumes.
-
-**Deadlines.** `call(pid, number, registers, memory, deadline: time)` takes a time on the host's own
-clock, from 0 to 2^64 − 1, which the supervisor sees as `request.deadline`. Give it again on a restart.
-Only `tell_time` times a call out, and the kernel doesn't remember the time. So sleep no later than
+### Deadlines
+`call(pid, number, registers, memory, deadline: time)` takes a time on the host's own clock, from 0 to
+2^64 − 1, which the supervisor sees as `request.deadline`. Give it again on a restart. The kernel doesn't
+remember the time, and telling one that wakes nobody changes nothing. So sleep no later than
 `earliest_deadline()`, tell the time, and resume the processes that it returns.
 
-**A limit on work in hand.** After `add_client(supervisor, filter, limit: 2)`, the client is *full*
-while the supervisor has two of its requests *in hand*. Its calls still park, but `receive` passes it
-over. A request is in hand from when it's received until that supervisor replies to it, and the reply
-is accepted or `too_late`. A signal, a timeout or an exit frees nothing, since the worker is still busy.
+### Limits
+After `add_client(supervisor, filter, limit: 2)`, the client is *full* while its supervisor has two of
+its requests *in hand*, and no supervisor ever has more. A full client's calls still park. A request is
+in hand from when it's received until that supervisor replies to it, and the reply is accepted or
+`too_late`. While that supervisor lives, its worker is still busy, so a signal, a timeout, an exit or a
+move frees nothing, and nor does another supervisor's reply.
 
 **A supervisor has to reply to every request that it receives,** even one that it knows is no longer
-pending, until it's [done with it](#replies-and-files). Each that it drops uses up part of the
-client's limit for good.
+pending, until it's [done with it](#replies-and-files). Each that it drops uses up part of the client's
+limit for good.
+
+### Moves
+Only `move_client` changes a client's supervisor.
+- The client keeps its id, filter, patience and limit. Its processes keep their numbers, their
+  descriptors and their places within it. No request ends, and no history or outcome changes.
+- Its queued requests go with it. One that has been received stays with the supervisor that received
+  it, and fails if that one is lost.
+- The client starts with nothing in hand, so one that was left full is served at once. The exception is
+  a move back to a supervisor that still has its requests in hand. Those count again, as that supervisor
+  would otherwise pass the limit.
+- A move fails with `no_such_client`, or else with `no_such_supervisor` if the new one has been lost.
+  Otherwise, a move to the supervisor that the client already has changes nothing.
 
 ## Crashes and upgrades
 To recover from a crash, report the loss, add another supervisor, and move each plug-in to it. The
@@ -165,79 +252,12 @@ then report the loss.
 To upgrade a supervisor, move its clients while it runs, let it answer what it has received, and then
 call `lose_supervisor`.
 
-- A moved client keeps its id, filter, patience and limit. Its processes keep their numbers, their
-  descriptors and their places within it.
-- Its queued requests go with it, unchanged. One that has been received stays with the supervisor that
-  received it. Only that one can answer it, and it fails if that one is lost.
-- The client starts with nothing in hand, so one that was left full is served at once. The exception is
-  a move back to a supervisor that still has its requests in hand. Those count again, as that supervisor
-  would otherwise pass the limit.
-- A move wakes nobody, and adds nothing to a history.
-- It fails with `no_such_client`, or else with `no_such_supervisor` if the new one has been lost.
-  Otherwise, a move to the supervisor that the client already has changes nothing.
-
-## What's proved
-These hold for any filters, limits and order of calls. The claims are in
-[syscall_proxy.stet](syscall_proxy.stet), and [proved.stet](proved.stet) has those about many steps.
-
-- **Admission.** A process keeps the filter that its client was given. A call is `not_selected` exactly
-  when it isn't in that filter. Any other is parked, unless the reason given is true: the client's
-  supervisor is lost, an argument is out of reach, or the arguments pass the limit.
-- **Arguments.** A request holds exactly the values and bytes that its signature picks out of the
-  registers and memory, within the limit. An argument is null exactly when it's nullable and its
-  register is 0. It then has no value or bytes, and is never the one that's out of reach or too large.
-  A request never changes, so a caller resumes with what the supervisor saw.
-- **Turns.** A parked call is queued for its client's supervisor until it's received, interrupted,
-  timed out, failed or ended by an exit. `receive` returns none only if every client with a request
-  queued for that supervisor is full. Places follow the rules under [Using it](#using-it) exactly. So
-  while one client waits, its supervisor serves no other client twice. A full client isn't waiting.
-- **Restarts.** Signals, timeouts and being full cost nobody a place. Once a client has queued a request,
-  it stays ahead of every client that's served after that, until it's served, moved or removed. It's
-  passed over only while it's full or has nothing queued. In the same way, a process keeps its
-  place within its client until it's served or exits, even through a move.
-- **Answers.** A reply is accepted only for a pending request, which is one with no outcome yet, and
-  only from the supervisor that received it. The outcome is the one that the reply asked for.
-  A request that has ended never comes back, whoever has its process number, and an outcome never
-  changes. A rejected reply changes nothing, except that a late one frees a request that's in hand.
-  A `refuse` or `proceed` for a pending request that the supervisor has received is always accepted.
-  Every refusal that a caller resumes with has an errno from 1 to 4095.
-- **Descriptors.** Only an accepted `give` adds one. It's the lowest free one within the limits, the
-  outcome names it, and it's still open for that file when the caller resumes. A `give` for a pending
-  request that the supervisor has received is rejected only if none is free. `close` closes and returns
-  just the one that it's given, and `exit` returns exactly the process's open files, in the order of
-  their descriptors. A request gives its caller no file until a reply to it is accepted.
-- **Signals.** A signal interrupts its process's pending call, unless the client is patient and the
-  request has been received. Then it changes nothing. Only a signal interrupts a call.
-- **Lost supervisors.** Losing a supervisor fails every pending call that's queued for it or that it
-  received, even from a client that has since moved. It returns just their processes, once each, and
-  changes no other request. Nothing else gives `supervisor_lost`, and nobody is left waiting for a lost
-  supervisor.
-- **Deadlines.** A request keeps the deadline that its call was given. `tell_time` times out every
-  pending request whose deadline is at or before the time, and changes no other. It returns just their
-  processes, once each and lowest first, and if there are none it changes nothing at all. Nothing else
-  gives `timed_out`. `earliest_deadline` is exactly the earliest of any pending request.
-- **Limits.** No supervisor ever has more of a client's requests in hand than the client's limit. The
-  client is full only when its present supervisor has that many. A request stays in a live
-  supervisor's hand until that one gives a reply that's accepted or too late. No signal, timeout, exit
-  or move frees it, and nor does another supervisor's reply.
-- **Moves.** A request is received at most once, and only by the supervisor that its client has at that
-  moment. It then stays with that supervisor. Only a move changes a client's supervisor, and it takes
-  along just that client's queued requests. It ends no request, and changes no history, outcome or
-  descriptor. A move to the supervisor that the client already has changes nothing at all.
-- **Other processes.** `spawn`, `call`, `receive`, `reply`, `resume`, `signal`, `close` and `exit`
-  change no call or descriptor but those of the one process concerned.
-- **Histories.** Each event is recorded by the step that it describes, with that step's tick, and
-  never changes. Only `resume` and `exit` end a request, and they hand over its whole history, once.
-  `entries` lists exactly a history's events, oldest first.
-- **Misuse.** A method fails with a `HostError` only when that error is true, and then changes nothing.
-- **Panics.** No method that changes a kernel panics, unless the clock or a count passes 2^56, or
-  there are 2^32 processes, clients or supervisors at once. No index is out of range anywhere.
-
 ## Where the proofs stop
-- They're about the kernel's calls, and not the host. It's up to the host to report each signal and
+- They're about the kernel's operations, and not the host. It's up to the host to report each signal and
   death, and to run a continued call on the request's copy.
-- They're about one kernel. Don't give it another's ids, or, after restoring a saved copy, ids that
-  were given out since the save. It can take them for its own, and answer the wrong call.
+- They're about one kernel, so use one for all your supervisors, and never go back to a saved copy. A
+  kernel can take another's ids, or those given out since it was saved, for its own, and answer the
+  wrong call.
 - Only what the signature picks out is copied. If a record or a value holds an address, the caller
   can still change what that points to, so don't let such a call `proceed` on the strength of it.
 - A place is only of use with a request queued. It's up to the host to resume an interrupted process
@@ -250,43 +270,40 @@ These hold for any filters, limits and order of calls. The claims are in
   starts with nothing in hand, though workers may still be busy with the old one's requests. It also
   counts each supervisor apart, so after a move the old and the new one may each have that many.
 - A client that's moved goes to the back, so a host that keeps moving one can keep it from being served.
-- They don't cover time, or running out of memory.
+- They don't cover how long a step takes, or running out of memory.
 
-## What's only tested, or checked as it runs
-- Tested against slow models, over generated and long random runs: which process number is reused,
-  and which error wins when arguments are both out of reach and too large. The models check the proved
-  rules too, with clients that have different filters.
-- Other tests cover the default limits on bytes and on the first descriptor, and race callers,
-  workers, signals, a clock, moves and crashes as tasks.
-- Scripts in test/ check a supervisor's memory, and a test runs this page's `recover`. Those in slow/ release
-  separate projects that add the package, for all its operations together and for each alone.
-- A signature with more than six arguments, a position outside 0 to 5, an errno outside 1 to 4095, or a
-  limit below 1 panics where it's made. For a number from outside, `Errno.of(number)` and
-  `WorkLimit.of(number)` return none instead.
+## Speed and memory
+A call's steps take constant time, apart from copying its bytes, however many clients are passed over.
+Taking a place back, a deadline, a limit and a descriptor each add logarithmic time. `tell_time` visits
+only the calls that it times out, an exit visits the process's descriptors, and a move visits its
+client's queued requests. Losing a supervisor visits its own processes, and those that were moved away
+and haven't called since. These are averages, since a step sometimes resizes or sweeps a table, which
+takes about 10 ms for a client with a million requests in hand.
 
-## Speed
-A call's steps take constant time, apart from copying its bytes. A call that takes a place back takes
-logarithmic time to queue and to leave the queue, and passing over those that are full or have nothing
-queued takes none. A deadline or a limit adds logarithmic time to a request, and `tell_time` visits only
-those that it times out. Descriptors take logarithmic time, an exit visits the process's descriptors,
-and a move visits its client's queued requests. Losing a supervisor visits its own processes, and those
-that were moved away and haven't called since. These are averages, since a step sometimes resizes or
-sweeps a table. Resizing takes about 20 ms for a client with a million requests in hand.
-[bench/load.stet](bench/load.stet) measured these on one core:
+All the figures here are from one core of one shared Xeon server. The table has the medians of seven
+runs of [bench/load.stet](bench/load.stet), whose fastest were up to about twice as fast.
 
-| Call, receive, reply and resume | Time |
+| Work | Time |
 |-|-:|
-| With a path of 31 bytes | 50 ns |
-| With 8,192 bytes | 190 ns |
-| With a million processes parked, in one client or a million | 210 ns |
-| With a million restarted, in a scattered order | 1,300 ns |
-| With a million other clients full | 65 ns |
+| Call, receive, reply and resume, with a path of 31 bytes | 100 ns |
+| The same, with 8,192 bytes | 370 ns |
+| The same, with a million processes parked in one client | 210 ns |
+| The same, with a million parked in as many clients | 340 ns |
+| The same, with a million in one client restarted in a scattered order | 1,600 ns |
+| The same, with a million other clients full | 120 ns |
+| Timing out a call and making it again, with a million deadlines pending | 1,600 ns |
+| Moving a client with a million requests queued, for each request | 140 ns |
+| Moving a client with one request queued, beside a million others | 50 ns |
 
-With a million deadlines pending, timing out one call and making it again takes about 1,000 ns. On a
-machine about half as fast, a move took 150 ns for each of a million queued requests, and moving a
-client with one took 45 ns, beside a million others.
+Memory doesn't grow with the number of calls. Of a request that has ended, only the id of one that's in
+hand under a limit is kept, until it's freed or its client is removed. Losing the supervisor doesn't drop
+those ids. Later moves may, and they don't pile up over many crashes.
 
 A supervisor's memory follows what it has now, since each of its tables shrinks once three quarters of
 its entries have gone. Moving 100,000 queued requests through 200 live supervisors peaks at 45 MB,
 against 42 MB through two. The kernel does keep room for the most processes, clients and supervisors
 that it has had at once, and a process for the most descriptors.
+
+## Working on the package
+[AGENTS.md](AGENTS.md) says what each folder holds and which checks to run, and [NOTES.md](NOTES.md)
+has the rules that must always hold, and a few finer ones.
