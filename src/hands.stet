@@ -17,8 +17,6 @@ pub fn Hand.new(limit: WorkLimit) -> Hand<Id> {
   Hand { limit }
 }
 
-pub fn Hand.has(self, id: Id) -> Bool { @ids.items.has(id) }
-
 pub fn Hand.is_empty(self) -> Bool { @ids.items.is_empty() }
 
 pub fn Hand.is_full(self) -> Bool { @ids.items.size == @limit }
@@ -93,7 +91,7 @@ pub fn Hands.remove(edit self, holder: Holder, id: Id) {
 
   if holder == @holder {
     @present.remove(id)
-  } else if @former.items.get(holder) is some(found) and found.has(id) {
+  } else if @former.items.get(holder) is some(found) and found.ids.items.has(id) {
     @former.change(former => {
       edit hand = former[holder]
       hand.remove(id)
@@ -128,7 +126,10 @@ pub fn Hands.move_to(edit self, holder: Holder, is_alive: pure fn(Holder) -> Boo
   }
 }
 
-// The claims are written in terms of this definition, which is never compiled.
+// The claims are written in terms of these definitions, which are never compiled.
+
+spec fn Hand.has(self, id: Id) -> Bool { @ids.items.has(id) }
+
 pub spec fn Hands.has(self, holder: Holder, id: Id) -> Bool {
   if holder == @holder {
     @present.has(id)

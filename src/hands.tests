@@ -9,10 +9,12 @@ test "a hand is full at its limit, and each request is freed once" {
   hand.remove(limit)
   expect hand.is_full()
   for id in 0..limit {
-    expect hand.has(id)
+    expect hand.ids.items.has(id)
     for _ in 0..2 {
       hand.remove(id)
-      expect not hand.has(id) and hand.ids.items.size == limit - id - 1 and not hand.is_full()
+      expect not hand.ids.items.has(id)
+        and hand.ids.items.size == limit - id - 1
+        and not hand.is_full()
     }
   }
 }
