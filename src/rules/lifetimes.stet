@@ -30,6 +30,8 @@ spec fn has_same_ids(before: Slots<Supervisor>, after: Slots<Supervisor>) -> Boo
   every slot: u32 { after.get(slot)?.added_at == before.get(slot)?.added_at }
 }
 
+spec fn Supervisor.lists(self, pid: Pid) -> Bool { @processes.items.has(pid) }
+
 // Each supervisor lists exactly the processes that name it.
 spec fn lists_agree(processes: Slots<Process>, supervisors: Slots<Supervisor>) -> Bool {
   (every slot: u32 {
